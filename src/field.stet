@@ -1,0 +1,131 @@
+// One of the five fields of a cron expression, such as `1-5,*/10`.
+import time
+
+pub const weekday_names: [Str; 7] = [
+  "Sunday", "Monday", "Tuesday", "Wednesday", "Thursday", "Friday", "Saturday",
+]
+
+// A value of any field.
+pub type Value = Int where 0 <= it <= 59
+pub type Step = Int where it >= 1
+
+pub table Unit | title: Str         | low: Value | high: Value {
+  minute       | "minute"           | 0          | 59
+  hour         | "hour"             | 0          | 23
+  day          | "day of the month" | 1          | 31
+  month        | "month"            | 1          | 12
+  weekday      | "weekday"          | 0          | 6
+}
+
+// The highest number that may be written, since Sunday is 7 as well as 0.
+fn Unit.highest_written(self) -> Value {
+  if self is :weekday { 7 } else { @high }
+}
+
+// One item of a field's list. It picks `first` and each `step` after it, as far as `limit`.
+pub data Term { text: Text, first: Value, limit: Value, step: Step } where first <= limit
+
+pub type Field {
+  pub readonly unit: Unit,
+  pub readonly text: Text,
+  pub readonly terms: List<Term>,
+  pub readonly picks: [Bool; 60],
+}
+
+pub type Mistake = bad_value(Text) | bad_step(Text) | backward_range(Text)
+pub data FieldError { unit: Unit, mistake: Mistake }
+
+pub fn FieldError.message(self) -> Text {
+  match @mistake {
+    :bad_value("") => "the {@unit.title} is missing a value"
+    :bad_value(text) => {
+      names = if @unit is :month | :weekday { ", or a three-letter name" } else { "" }
+      "the {@unit.title} has to be from {@unit.low} to {@unit.highest_written()}{names}, not \"{text}\""
+    }
+    :bad_step(text) => "the {@unit.title} can't have a step of \"{text}\""
+    :backward_range(text) => "the {@unit.title} range \"{text}\" runs backward"
+  }
+}
+
+pub fn Field.parse(unit: Unit, text: Str) -> Field {
+  terms = text.split(',').map(item => parse_term(unit, item))
+  var picks = [false; 60]
+  for term in terms {
+    for value in term.first..=term.limit {
+      if (value - term.first) % term.step == 0 {
+        picks[if unit is :weekday { value % 7 } else { value }] = true
+      }
+    }
+  }
+
+  Field { unit, text, terms, picks }
+}
+
+fn parse_term(unit: Unit, text: Str) -> Term {
+  (range, step_text) = text.cut('/')
+  step = if step_text is some(digits) { parse_step(unit, digits) } else { 1 }
+  if range == "*" {
+    return Term { text, first: unit.low, limit: unit.high, step }
+  }
+
+  (first_text, limit_text) = range.cut('-')
+  first = parse_value(unit, first_text)
+  var limit = first
+  if limit_text is some(written) {
+    limit = parse_value(unit, written)
+  } else if step_text is not none {
+    limit = unit.highest_written()
+  }
+
+  // Sunday ends the week in `fri-sun`.
+  if unit is :weekday and limit == 0 and first > 0 { limit = 7 }
+  if first > limit { fail FieldError { unit, mistake: :backward_range(range) } }
+  Term { text, first, limit, step }
+}
+
+fn parse_step(unit: Unit, text: Str) -> Step {
+  if text.parse_digits(10) is some(number) and Step.of(number) is some(step) { return step }
+  fail FieldError { unit, mistake: :bad_step(text) }
+}
+
+fn parse_value(unit: Unit, text: Str) -> Value {
+  number = text.parse_digits(10) else named_value(unit, text)
+  if number is some(value) and unit.low <= value <= unit.highest_written() { return value }
+  fail FieldError { unit, mistake: :bad_value(text) }
+}
+
+fn named_value(unit: Unit, text: Str) -> Int? {
+  names: [Str] = match unit {
+    :month => time.month_names
+    :weekday => weekday_names
+    :minute | :hour | :day => return none
+  }
+
+  index = try names.find_where(name => name.first_bytes(3).equals_no_case_ascii(text))
+  unit.low + index
+}
+
+pub fn Field.has(self, value: Int) -> Bool { 0 <= value < 60 and @picks[value] }
+
+// The values that the field picks, in order. Sunday is 0.
+pub fn Field.values(self) -> List<Int> {
+  var values = List<Int>()
+  for value in @unit.low..=@unit.high {
+    if @has(value) { values.push(value) }
+  }
+
+  values
+}
+
+pub fn Field.has_every_value(self) -> Bool {
+  claim result == every value in @unit.low..=@unit.high { @has(value) }
+
+  for value in @unit.low..=@unit.high {
+    if not @has(value) { return false }
+  }
+
+  true
+}
+
+// Cron looks at this as well as at the values, so `*` and `0-59` don't always mean the same.
+pub fn Field.begins_with_star(self) -> Bool { @text.starts_with("*") }
