@@ -1,0 +1,62 @@
+// A five-field cron expression, and the dates and times of day that it matches.
+import time { Date }
+import ./field { Field, FieldError }
+
+pub data Schedule { minute: Field, hour: Field, day: Field, month: Field, weekday: Field }
+
+pub type ParseError = field_count(Int) | bad_field(FieldError)
+
+pub fn ParseError.message(self) -> Text {
+  match self {
+    :field_count(count) => "expected five fields, but found {count}"
+    :bad_field(error) => error.message()
+  }
+}
+
+pub fn Schedule.parse(expression: Str) -> Schedule {
+  words = expression.words().list()
+  [minute, hour, day, month, weekday] = words else fail ParseError.field_count(words.size)
+  Schedule {
+    minute: Field.parse(:minute, minute),
+    hour: Field.parse(:hour, hour),
+    day: Field.parse(:day, day),
+    month: Field.parse(:month, month),
+    weekday: Field.parse(:weekday, weekday),
+  } catch e {
+    fail ParseError.bad_field(e)
+  }
+}
+
+// Only a `*` that leaves nothing out is unrestricted. As in cron, `1-31` counts as a restriction.
+pub fn is_restricted(field: Field) -> Bool {
+  claim result
+    == not (field.text.starts_with("*")
+      and every value in field.unit.low..=field.unit.high { field.has(value) })
+
+  not (field.begins_with_star() and field.has_every_value())
+}
+
+pub fn Schedule.either_day_is_enough(self) -> Bool {
+  is_restricted(@day) and is_restricted(@weekday)
+}
+
+// Sunday is weekday 0.
+pub fn Schedule.matches_day(self, day: Int, weekday: Int) -> Bool {
+  if @either_day_is_enough() {
+    @day.has(day) or @weekday.has(weekday)
+  } else {
+    @day.has(day) and @weekday.has(weekday)
+  }
+}
+
+pub fn Schedule.matches_date(self, date: Date) -> Bool {
+  spec day_matches = @day.has(date.day)
+  spec weekday_matches = @weekday.has(date.weekday() % 7)
+  claim if is_restricted(@day) and is_restricted(@weekday) {
+    result == (@month.has(date.month) and (day_matches or weekday_matches))
+  } else {
+    result == (@month.has(date.month) and day_matches and weekday_matches)
+  }
+
+  @month.has(date.month) and @matches_day(date.day, date.weekday() % 7)
+}
