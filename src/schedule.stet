@@ -3,6 +3,7 @@ import time { Date }
 import ./field { Field, FieldError }
 
 pub data Schedule { minute: Field, hour: Field, day: Field, month: Field, weekday: Field }
+  where day.unit is :day and weekday.unit is :weekday
 
 pub type ParseError = field_count(Int) | bad_field(FieldError)
 
