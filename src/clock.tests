@@ -1,0 +1,56 @@
+import ./examples { clock_of, new_york_changes, time_on }
+
+fn in_new_york(text: Str) -> Text { time_on(clock_of(new_york_changes), text).text() }
+
+test "a local time gets the offset that's in force" {
+  expect in_new_york("2027-03-14 01:59") == "2027-03-14 01:59 -05:00"
+  expect in_new_york("2027-03-14 03:00") == "2027-03-14 03:00 -04:00"
+  expect in_new_york("2027-11-07 02:00") == "2027-11-07 02:00 -05:00"
+}
+
+test "a time with an offset is converted" {
+  expect in_new_york("2027-11-07 05:59Z") == "2027-11-07 01:59 -04:00"
+  expect in_new_york("2027-11-07 06:00Z") == "2027-11-07 01:00 -05:00"
+  expect in_new_york("0000-01-01 00:00Z") fails TimeProblem.outside_calendar
+}
+
+test "a skipped or repeated time isn't guessed at" {
+  expect in_new_york(each("2027-03-14 02:00", "2027-03-14 02:59")) fails TimeProblem.skipped
+  expect in_new_york(each("2027-11-07 01:00", "2027-11-07 01:59")) fails TimeProblem.repeated
+}
+
+test "a list may be empty" { expect Clock.parse("# none\n") is none }
+
+test "a bad change is refused, with its line" {
+  (line, problem) = each(
+    ("2027-11-07 02:00 to -05:00", ChangeProblem.malformed),
+    ("2027-11-07 02:00 -04:00", ChangeProblem.malformed),
+    ("2027-11-07 02:00:30 -04:00 to -05:00", ChangeProblem.malformed),
+    ("2027-11-07 02:00 -04:00 to -04:00", ChangeProblem.no_jump),
+    ("9999-12-31 23:30 -04:00 to -03:00", ChangeProblem.outside_calendar),
+    ("2028-03-12 02:00 -05:00 to -04:00", ChangeProblem.wrong_offset),
+    ("2026-11-01 02:00 -04:00 to -05:00", ChangeProblem.out_of_order),
+    ("2027-03-14 03:00 -04:00 to -03:00", ChangeProblem.out_of_order),
+    ("2027-03-14 03:59 -04:00 to -05:00", ChangeProblem.out_of_order),
+  )
+
+  _ = Clock.parse("2027-03-14 02:00 -05:00 to -04:00\n{line}") catch e {
+    expect e == ChangeError { line_number: 2, problem }
+    return
+  }
+
+  panic("it was accepted")
+}
+
+test "any changes are accepted or refused without a panic" (
+  first: Offset,
+  changes: List<(Reading, Offset)>,
+) {
+  var text = "", offset = first
+  for (reading, next) in changes {
+    text.add("{timestamp.text(reading, offset)} to {timestamp.offset_text(next)}\n")
+    offset = next
+  }
+
+  _ = Clock.parse(text) catch _ { return }
+}
