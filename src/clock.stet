@@ -27,6 +27,22 @@ pub type Clock { pub readonly periods: List<Period> }
       periods[i].start == periods[i - 1].end and periods[i].previous_offset == periods[i - 1].offset
     }
 
+pub spec fn Clock.shows(self, instant: Int, reading: Int) -> Bool {
+  any period in @periods {
+    period.start <= instant < period.end and reading == instant + period.offset
+  }
+}
+
+// A period is over before any later one starts, and shows nothing past where that one jumps from.
+pub proof fn Clock.periods_are_in_order(self) {
+  claim every later in 0..@periods.size {
+    every earlier in 0..later {
+      @periods[earlier].end <= @periods[later].start
+        and @periods[earlier].end + @periods[earlier].offset <= @periods[later].jumped_from()
+    }
+  }
+}
+
 pub table ChangeProblem | message: Str {
   malformed             | "expected a change such as \"2027-03-14 02:00 -05:00 to -04:00\""
   no_jump               | "the offset doesn't change"

@@ -61,3 +61,9 @@ pub fn Schedule.matches_date(self, date: Date) -> Bool {
 
   @month.has(date.month) and @matches_day(date.day, date.weekday() % 7)
 }
+
+// Such a job runs whenever the clock shows a time that matches, so a change can skip or repeat its
+// runs. Any other job has fixed times, and runs once for each of them.
+pub fn Schedule.follows_clock(self) -> Bool {
+  @minute.begins_with_star() or @hour.begins_with_star()
+}
