@@ -1,0 +1,71 @@
+// Lays out what's said about each line of a crontab.
+import io
+import printf
+import ./calendar
+import ./clock { Clock, LocalTime }
+import ./crontab { Job, Line }
+import ./field { weekday_names }
+import ./runs
+import ./schedule { Schedule }
+import ./search
+
+pub data Report { clock: Clock, start: LocalTime, run_count: Size }
+
+pub fn Report.heading(self) -> Text { "Runs after {dated(@start)}\n" }
+
+// Passes the line's explanation to `add`, a row at a time. Returns false if the line has a mistake.
+pub fn Report.explain(self, line_number: Int, text: Str, add: fn([u8]) fails io.Error) -> Bool {
+  line = Line.parse(text)
+  if line is not :ignored { add("\nLine {line_number}: {printable(text.trim())}\n") }
+
+  match line {
+    :ignored => {}
+    :time_zone => add(row("Warning", "This time zone isn't applied to the runs listed below."))
+    :at_startup => add(row("Means", "Once, when cron starts."))
+    :unknown_shorthand(word) => {
+      add(row("Error", "there's no shorthand \"{word}\""))
+      return false
+    }
+    :job(job) => return @explain_job(job, add)
+  }
+
+  true
+}
+
+fn Report.explain_job(self, job: Job, add: fn([u8]) fails io.Error) -> Bool {
+  schedule = Schedule.parse(job.expression) catch e {
+    add(row("Error", e.message()))
+    return false
+  }
+
+  if search.can_fire(schedule) {
+    @list_runs(schedule, add)
+  } else {
+    add(row("Runs", "Never, since none of its dates exists."))
+  }
+
+  true
+}
+
+fn Report.list_runs(self, schedule: Schedule, add: fn([u8]) fails io.Error) {
+  var latest = @start
+  for index in 0..@run_count {
+    label = if index == 0 { "Runs" } else { "" }
+    latest = runs.next_run(schedule, @clock, latest.instant()) else {
+      add(row(label, "No more before the year 10000."))
+      return
+    }
+
+    add(row(label, dated(latest)))
+  }
+}
+
+fn row(label: Str, text: Str) -> Text { "  {label.pad_end(9)}{printable(text)}\n" }
+
+// An inherited file could hold anything, including a terminal's escape codes.
+fn printable(text: Str) -> Text { printf.replace_control_chars(text.replace("\t", " ")) }
+
+fn dated(time: LocalTime) -> Text {
+  weekday = weekday_names[calendar.date_of(time.reading).weekday() % 7]
+  "{weekday.first_bytes(3)} {time.text()}"
+}
