@@ -22,6 +22,7 @@ test "explains a file, across a clock change" with scenarios {
       Runs after Fri 2027-03-12 12:00 -05:00
 
       Line 3: 30 2 * * * backup
+        Means    At 02:30, every day.
         Runs     Sat 2027-03-13 02:30 -05:00
                  Sun 2027-03-14 03:00 -04:00
                  Mon 2027-03-15 02:30 -04:00

@@ -4,10 +4,11 @@ import printf
 import ./calendar
 import ./clock { Clock, LocalTime }
 import ./crontab { Job, Line }
-import ./field { weekday_names }
+import ./english
 import ./runs
 import ./schedule { Schedule }
 import ./search
+import ./words
 
 pub data Report { clock: Clock, start: LocalTime, run_count: Size }
 
@@ -38,6 +39,7 @@ fn Report.explain_job(self, job: Job, add: fn([u8]) fails io.Error) -> Bool {
     return false
   }
 
+  add(row("Means", english.describe(schedule)))
   if search.can_fire(schedule) {
     @list_runs(schedule, add)
   } else {
@@ -66,6 +68,6 @@ fn row(label: Str, text: Str) -> Text { "  {label.pad_end(9)}{printable(text)}\n
 fn printable(text: Str) -> Text { printf.replace_control_chars(text.replace("\t", " ")) }
 
 fn dated(time: LocalTime) -> Text {
-  weekday = weekday_names[calendar.date_of(time.reading).weekday() % 7]
+  weekday = words.weekday_name(calendar.date_of(time.reading).weekday())
   "{weekday.first_bytes(3)} {time.text()}"
 }
