@@ -4,7 +4,7 @@ import ./examples { new_york_changes }
 
 fn with_tool(scene: fn()) {
   files: [(Str, [u8])] = [
-    ("crontab", "# nightly\nMAILTO=root\n30 2 * * * backup\n"),
+    ("crontab", "# nightly\nMAILTO=root\n30 02 * jan-dec * backup\n"),
     ("new-york", new_york_changes),
     ("bad-changes", "\n2027-03-14 02:00\n"),
   ]
@@ -21,8 +21,9 @@ test "explains a file, across a clock change" with scenarios {
     stdout = """
       Runs after Fri 2027-03-12 12:00 -05:00
 
-      Line 3: 30 2 * * * backup
+      Line 3: 30 02 * jan-dec * backup
         Means    At 02:30, every day.
+        Compact  30 2 * * *
         Runs     Sat 2027-03-13 02:30 -05:00
                  Sun 2027-03-14 03:00 -04:00
                  Mon 2027-03-15 02:30 -04:00

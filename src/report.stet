@@ -3,6 +3,7 @@ import io
 import printf
 import ./calendar
 import ./clock { Clock, LocalTime }
+import ./compact
 import ./crontab { Job, Line }
 import ./english
 import ./runs
@@ -40,6 +41,8 @@ fn Report.explain_job(self, job: Job, add: fn([u8]) fails io.Error) -> Bool {
   }
 
   add(row("Means", english.describe(schedule)))
+  rewritten = compact.rewrite(job.expression) catch _ { panic("it was parsed above") }
+  add(row("Compact", rewritten))
   if search.can_fire(schedule) {
     @list_runs(schedule, add)
   } else {

@@ -50,6 +50,15 @@ pub fn Schedule.matches_day(self, day: Int, weekday: Int) -> Bool {
   }
 }
 
+// Vixie cron and cronie only look at the first character, so they take `*/2` as unrestricted.
+pub fn Schedule.vixie_matches_day(self, day: Int, weekday: Int) -> Bool {
+  if @day.begins_with_star() or @weekday.begins_with_star() {
+    @day.has(day) and @weekday.has(weekday)
+  } else {
+    @day.has(day) or @weekday.has(weekday)
+  }
+}
+
 pub fn Schedule.matches_date(self, date: Date) -> Bool {
   spec day_matches = @day.has(date.day)
   spec weekday_matches = @weekday.has(date.weekday() % 7)

@@ -1,0 +1,109 @@
+// Rewrites an expression in fewer characters. Spellings are only proposals: each is read back, and
+// is taken only if it fires just as the original does.
+import time { Date }
+import ./clock { Clock }
+import ./field { Field }
+import ./runs { runs_at }
+import ./schedule { Schedule }
+import ./search { matches }
+import ./spelling { spellings }
+
+// Returns the expression itself if nothing shorter is found.
+pub fn rewrite(expression: Str) -> Text {
+  claim if succeeds { result.size <= expression.size }
+  claim if Schedule.parse(expression) returns original {
+    succeeds and Schedule.parse(result) returns rewritten and run_alike(rewritten, original)
+  }
+
+  original = Schedule.parse(expression)
+  var best: Text = expression
+  for proposal in proposals(original) {
+    invariant best.size <= expression.size
+    invariant Schedule.parse(best) returns kept and run_alike(kept, original)
+
+    candidate = proposal.applied_to(best)
+    if candidate.size >= best.size { continue }
+    proposed = Schedule.parse(candidate) catch _ { panic("a spelling can always be read") }
+    if is_equivalent(proposed, original) { best = candidate }
+  }
+
+  best
+}
+
+pub spec fn run_alike(a: Schedule, b: Schedule) -> Bool {
+  every clock: Clock, instant: Int { runs_at(a, clock, instant) == runs_at(b, clock, instant) }
+}
+
+fn is_equivalent(a: Schedule, b: Schedule) -> Bool {
+  claim if result { run_alike(a, b) }
+
+  if a.follows_clock() != b.follows_clock() { return false }
+  if a.minute.picks != b.minute.picks or a.hour.picks != b.hour.picks { return false }
+  if not has_same_dates(a, b) { return false }
+
+  prove every reading: Int { matches(a, reading) == matches(b, reading) }
+  true
+}
+
+// The rewrite may be pasted into a real crontab, so it has to hold under Vixie cron's day rule too.
+fn has_same_dates(a: Schedule, b: Schedule) -> Bool {
+  claim if result {
+    every date: Date { a.matches_date(date) == b.matches_date(date) }
+  }
+
+  if a.month.picks != b.month.picks { return false }
+  for day in 1..32 {
+    invariant every done in 1..day {
+      every weekday in 0..7 { a.matches_day(done, weekday) == b.matches_day(done, weekday) }
+    }
+
+    for weekday in 0..7 {
+      invariant every done in 0..weekday { a.matches_day(day, done) == b.matches_day(day, done) }
+
+      if a.matches_day(day, weekday) != b.matches_day(day, weekday) { return false }
+      if a.vixie_matches_day(day, weekday) != b.vixie_matches_day(day, weekday) { return false }
+    }
+  }
+
+  prove every date: Date { a.matches_date(date) == b.matches_date(date) } by {
+    prove a.matches_day(date.day, date.weekday() % 7) == b.matches_day(date.day, date.weekday() % 7)
+  }
+
+  true
+}
+
+// New texts for some of the fields. A star may have to move from one field of a pair to the other,
+// so they're proposed together.
+type Proposal = times(minute: Text, hour: Text) | days(day: Text, weekday: Text) | month(Text)
+
+fn Proposal.applied_to(self, expression: Str) -> Text {
+  [minute, hour, day, month, weekday] = expression.words().list() else panic("it was parsed")
+  match self {
+    :times(new_minute, new_hour) => "{new_minute} {new_hour} {day} {month} {weekday}"
+    :days(new_day, new_weekday) => "{minute} {hour} {new_day} {month} {new_weekday}"
+    :month(new_month) => "{minute} {hour} {day} {new_month} {weekday}"
+  }
+}
+
+fn proposals(schedule: Schedule) -> List<Proposal> {
+  // A pair such as `1-31` and `mon` comes to every day.
+  var found: List<Proposal> = [:days("*", "*")]
+  hours = choices(schedule.hour)
+  for minute in choices(schedule.minute) {
+    found += hours.map(hour => Proposal.times(minute, hour))
+  }
+
+  weekdays = choices(schedule.weekday)
+  for day in choices(schedule.day) {
+    found += weekdays.map(weekday => Proposal.days(day, weekday))
+  }
+
+  found + choices(schedule.month).map(month => Proposal.month(month))
+}
+
+// The field's own text comes first, so that it wins a tie.
+fn choices(field: Field) -> List<Text> {
+  var texts: List<Text> = [field.text]
+  for text in spellings(field) { texts.push_unique(text) }
+  texts
+}
