@@ -58,7 +58,8 @@ test "a bad line doesn't stop the others" with scenarios {
 
 test "a schedule that never fires is told from one that outlives the calendar" with scenarios {
   with_tool(() => {
-    expect output_for("0 0 30 2 *").ends_with("Runs     Never, since none of its dates exists.\n")
+    expect output_for("0 0 30 2 *")
+      .ends_with("February has no 30th.\n  Runs     Never, since none of its dates exists.\n")
     expect output_for("59 23 * * *", "--from 9999-12-31T00:00-23:59").ends_with(
       "Runs     Fri 9999-12-31 23:59 -23:59\n           No more before the year 10000.\n"
     )
