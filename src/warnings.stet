@@ -1,9 +1,12 @@
 // Points out the parts of a schedule that probably don't do what their author meant.
 import time
+import ./gaps
 import ./schedule { Schedule }
 import ./words { listed, month_name, ordinal }
 
-pub fn about(schedule: Schedule) -> List<Text> { impossible_dates(schedule) }
+pub fn about(schedule: Schedule) -> List<Text> {
+  impossible_dates(schedule) + gaps.uneven_steps(schedule)
+}
 
 const leap_year = 2000
 
