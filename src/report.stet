@@ -44,7 +44,7 @@ fn Report.explain_job(self, job: Job, add: fn([u8]) fails io.Error) -> Bool {
   add(row("Means", english.describe(schedule)))
   rewritten = compact.rewrite(job.expression) catch _ { panic("it was parsed above") }
   add(row("Compact", rewritten))
-  for warning in warnings.about(schedule) { add(row("Warning", warning)) }
+  for warning in warnings.about(schedule, job.command) { add(row("Warning", warning)) }
   if search.can_fire(schedule) {
     @list_runs(schedule, add)
   } else {

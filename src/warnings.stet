@@ -1,11 +1,35 @@
 // Points out the parts of a schedule that probably don't do what their author meant.
 import time
+import ./field { Field }
 import ./gaps
 import ./schedule { Schedule }
 import ./words { listed, month_name, ordinal }
 
-pub fn about(schedule: Schedule) -> List<Text> {
-  impossible_dates(schedule) + gaps.uneven_steps(schedule)
+pub fn about(schedule: Schedule, command: Str) -> List<Text> {
+  var found = impossible_dates(schedule) + gaps.uneven_steps(schedule)
+  if day_rule(schedule) is some(warning) { found.push(warning) }
+  if sixth_field(command) is some(word) {
+    found.push("\"{word}\" looks like a sixth field, but cron takes it as the command.")
+  }
+
+  found
+}
+
+fn day_rule(schedule: Schedule) -> Str? {
+  if not schedule.either_day_is_enough() { return none }
+  if schedule.day.begins_with_star() or schedule.weekday.begins_with_star() {
+    "Either day field is enough here, but Vixie cron and cronie need both if one begins with *."
+  } else {
+    "The day of the month and the weekday are both restricted, so either one is enough."
+  }
+}
+
+// Some schedulers put seconds first, which moves their weekday here, and some put a year last.
+fn sixth_field(command: Str) -> Str? {
+  word = try command.words().first()
+  if word == "?" or word.parse_digits(10) is not none { return word }
+  _ = Field.parse(:weekday, word) catch _ { return none }
+  word
 }
 
 const leap_year = 2000
