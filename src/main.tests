@@ -25,8 +25,9 @@ test "explains a file, across a clock change" with scenarios {
         Means    At 02:30, every day.
         Compact  30 2 * * *
         Runs     Sat 2027-03-13 02:30 -05:00
-                 Sun 2027-03-14 03:00 -04:00
+                 Sun 2027-03-14 03:00 -04:00  (makes up for 02:30)
                  Mon 2027-03-15 02:30 -04:00
+        Clock    2027-03-14 02:00 becomes 03:00. That skips 02:30, so the job runs once at 03:00.
 
       """
 

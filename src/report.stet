@@ -6,6 +6,7 @@ import ./clock { Clock, LocalTime }
 import ./compact
 import ./crontab { Job, Line }
 import ./english
+import ./jumps
 import ./runs
 import ./schedule { Schedule }
 import ./search
@@ -47,6 +48,7 @@ fn Report.explain_job(self, job: Job, add: fn([u8]) fails io.Error) -> Bool {
   for warning in warnings.about(schedule, job.command) { add(row("Warning", warning)) }
   if search.can_fire(schedule) {
     @list_runs(schedule, add)
+    for effect in jumps.effects(schedule, @clock, @start.instant()) { add(row("Clock", effect)) }
   } else {
     add(row("Runs", "Never, since none of its dates exists."))
   }
@@ -63,7 +65,8 @@ fn Report.list_runs(self, schedule: Schedule, add: fn([u8]) fails io.Error) {
       return
     }
 
-    add(row(label, dated(latest)))
+    remark = jumps.remark(schedule, @clock, latest).map(text => "  ({text})") else ""
+    add(row(label, dated(latest) + remark))
   }
 }
 
