@@ -64,8 +64,8 @@ fn numbered(unit: Str, values: [Int]) -> Text {
 }
 
 fn series(values: [Int], name: fn(Int) -> Text) -> Text {
-  if values.size > short_list and stride(values) is some(step) and step > 1 {
-    "{name(values[0])} through {name(values[values.size - 1])} in steps of {step}"
+  if values is [first, second, third, _, _, .., last] and stride(values) is some(2..=59) {
+    "{name(first)}, {name(second)}, {name(third)}, ..., {name(last)}"
   } else {
     listed_spans(values, name)
   }

@@ -12,7 +12,7 @@ test "times of day" {
     ("* 3", "Every minute from 03:00 to 03:59"),
     ("5/20 9-11,14", "Every 20 minutes from 09:05 to 11:45 and from 14:05 to 14:45"),
     ("5/15 *", "At minutes 5, 20, 35 and 50 of every hour"),
-    ("*/7 *", "At minutes 0 through 56 in steps of 7 of every hour"),
+    ("*/7 *", "At minutes 0, 7, 14, ..., 56 of every hour"),
     ("*/45 *", "At minutes 0 and 45 of every hour"),
     ("0-5,9 1,2,4-6", "At minutes 0 through 5 and 9 of hours 1, 2 and 4 through 6"),
   )
@@ -24,7 +24,7 @@ test "dates" {
   (fields, words) = each(
     ("* jun-aug *", "every day in June through August"),
     ("1,15 * *", "on the 1st and 15th of every month"),
-    ("*/2 1 *", "on the 1st through 31st in steps of 2 of January"),
+    ("*/2 1 *", "on the 1st, 3rd, 5th, ..., 31st of January"),
     ("* * 1-5", "every Monday through Friday"),
     ("* * 0-4", "every Sunday through Thursday"),
     ("* 12 0,6", "every Saturday and Sunday in December"),
