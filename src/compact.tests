@@ -1,4 +1,5 @@
 import zone
+import ./drawn { Drawn }
 
 test "shortens each field" {
   expect rewrite("0,15,30,45 * 1-31 1,2,3 *") == "*/15 * * 1-3 *"
@@ -27,32 +28,10 @@ test "a star isn't added or dropped if a clock change would tell" {
   expect rewrite("*/60 0-23 * * *") == "0 * * * *"
 }
 
-type Form = star | star_step | single | range | range_step
-type Item { form: Form, a: u8, b: u8, step: u8 }
-type Items { first: Item, second: Item?, third: Item? }
-
-fn Item.text(self, low: Int, high: Int) -> Text {
-  (a, b) = (low + Int(@a) % (high - low + 1), low + Int(@b) % (high - low + 1))
-  match @form {
-    :star => "*"
-    :star_step => "*/{Int(@step) % high + 1}"
-    :single => "{a}"
-    :range => "{min(a, b)}-{max(a, b)}"
-    :range_step => "{min(a, b)}-{max(a, b)}/{Int(@step) % high + 1}"
-  }
-}
-
-fn Items.text(self, low: Int, high: Int) -> Text {
-  [some(@first), @second, @third].filter_map(item => item?.text(low, high)).join(",")
-}
-
 // The library has its own parser, and reads the day fields as Vixie cron does.
-test "the standard library's cron can't tell a rewrite from its original" (fields: [Items; 5]) {
-  limits = [(0, 59), (0, 23), (1, 31), (1, 12), (0, 7)]
-  var texts = List<Text>()
-  for index, (low, high) in limits { texts.push(fields[index].text(low, high)) }
-  original = zone.parse_cron(texts.join(" "))
-  rewritten = zone.parse_cron(rewrite(texts.join(" ")))
+test "the standard library's cron can't tell a rewrite from its original" (drawn: Drawn) {
+  original = zone.parse_cron(drawn.expression())
+  rewritten = zone.parse_cron(rewrite(drawn.expression()))
 
   new_york = zone.parse_posix("EST5EDT,M3.2.0,M11.1.0") else panic("bad zone")
   for start in [1_804_993_200, 1_825_560_000] {  // a few hours before each change of 2027

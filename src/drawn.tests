@@ -1,0 +1,49 @@
+// A generated expression, which knows what it picks without the program's parser.
+
+pub type Form = star | star_step | single | range | range_step
+pub data Item { form: Form, a: u8, b: u8, step: u8 }
+pub data Items { first: Item, second: Item?, third: Item? }
+pub data Drawn { fields: [Items; 5] }
+
+const limits = [(0, 59), (0, 23), (1, 31), (1, 12), (0, 7)]
+
+// Returns the item's text, and the first value, the limit and the step that it stands for.
+fn Item.written(self, low: Int, high: Int) -> (Text, Int, Int, Int) {
+  (a, b) = (low + Int(@a) % (high - low + 1), low + Int(@b) % (high - low + 1))
+  (first, limit, step) = (min(a, b), max(a, b), Int(@step) % high + 1)
+  match @form {
+    :star => ("*", low, high, 1)
+    :star_step => ("*/{step}", low, high, step)
+    :single => ("{a}", a, a, 1)
+    :range => ("{first}-{limit}", first, limit, 1)
+    :range_step => ("{first}-{limit}/{step}", first, limit, step)
+  }
+}
+
+fn Drawn.items(self, position: Int) -> List<(Text, Int, Int, Int)> {
+  (low, high) = limits[position]
+  items = @fields[position]
+  [some(items.first), items.second, items.third].filter_map(item => item?.written(low, high))
+}
+
+pub fn Drawn.expression(self) -> Text {
+  [0, 1, 2, 3, 4].map(position => @items(position).map(item => item.0).join(",")).join(" ")
+}
+
+pub fn Drawn.begins_with_star(self, position: Int) -> Bool {
+  @fields[position].first.form is :star | :star_step
+}
+
+// Sunday is returned as 0.
+pub fn Drawn.values(self, position: Int) -> Set<Int> {
+  var values = Set<Int>()
+  for (_, first, limit, step) in @items(position) {
+    var value = first
+    while value <= limit {
+      values.add(if position == 4 { value % 7 } else { value })
+      value += step
+    }
+  }
+
+  values
+}
