@@ -1,0 +1,35 @@
+#!/bin/sh
+# Runs the built program, $PROGRAM, on far more than a real crontab holds.
+set -eu
+
+expect_count() {
+  found=$(grep -cF -- "$2" out || true)
+  [ "$found" = "$1" ] || { echo "expected $1 lines with '$2', but found $found"; exit 1; }
+}
+
+# Schedules that never fire mustn't each be searched to the end of the calendar.
+awk 'BEGIN { for (n = 0; n < 20000; n++) print n % 60, "1,2,3 30,31 feb *" }' > dead
+"$PROGRAM" dead --from 2027-01-01T00:00 > out
+expect_count 20000 'Never, since'
+
+# A daily job in the skipped hour still runs every day, through 2,000 changes.
+awk 'BEGIN {
+  for (year = 2027; year < 3027; year++) {
+    print year "-03-14 02:00 -05:00 to -04:00"
+    print year "-11-07 02:00 -04:00 to -05:00"
+  }
+}' > changes
+echo '30 2 * * *' | "$PROGRAM" --from 2027-01-01T00:00 --changes changes -n 365242 > out
+expect_count 1000 'makes up for 02:30'
+expect_count 1 '3026-12-31 02:30 -05:00'
+expect_count 0 '3027-01-01'
+
+# The largest count stops where the calendar does.
+echo '0 0 29 2 *' | "$PROGRAM" --from 0000-01-01T00:00 -n 72057594037927936 > out
+expect_count 2425 '-02-29 00:00'
+expect_count 1 'No more before the year 10000.'
+
+# One field may be a very long list.
+awk 'BEGIN { for (n = 0; n < 200000; n++) printf "%d,", n % 4 * 15; print "0 * * * *" }' > long
+"$PROGRAM" long --from 2027-01-01T00:00 > out
+expect_count 1 'Compact  */15 * * * *'
