@@ -17,3 +17,21 @@
 4. The runs listed are the next ones, in order: none is left out and none is made up.
 5. A clock change never makes a job with a fixed time run twice for that time, or lose its run.
 6. A line that can't be read is reported, and doesn't stop the others from being explained.
+
+## Other rules that a user would notice
+- A day field is unrestricted only if it begins with `*` and leaves nothing out, so `0 0 1-31 * mon`
+  runs every day.
+- Sunday is 0 or 7, and may end a range, as in `fri-sun`. Any other backward range is a mistake, as
+  are `?`, `L`, `W` and `#` in a field.
+- `5/15` means from 5 to the end of the field. A rewrite never introduces that form.
+- A rewrite keeps the original's spelling unless another is shorter, and keeps impossible dates.
+- A shorthand is rewritten as five fields. `@reboot` is described, and has no runs.
+- `CRON_TZ` isn't applied, and gets a warning. So does a command that looks like a sixth field.
+- A range that pauses for two steps or more, such as `9-17/2`, isn't called uneven.
+- Impossible dates aren't reported for a day field that begins with `*` or has every day.
+- Every coming change that skips or repeats one of a job's times is described, however few runs are
+  listed.
+- Changes have to be in order, each has to start from the offset that the last one ended with, and no
+  two may skip or repeat the same time. `#` begins a comment there.
+- A `--from` without an offset is refused if the clock skips that time or shows it twice.
+- Dates end with the year 9999.
