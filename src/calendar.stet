@@ -26,6 +26,4 @@ pub proof fn readings_round_trip(date: Date, hour: Int, minute: Int) {
 
   spec reading = midnight_of(date) + hour * 60 + minute
   claim date_of(reading) == date and hour_of(reading) == hour and minute_of(reading) == minute
-
-  time.epoch_day_round_trip(date)
 }

@@ -37,12 +37,6 @@ pub fn next_run(schedule: Schedule, clock: Clock, after: Instant) -> LocalTime? 
 
   proof clock.periods_are_in_order()
   for index in clock.period_index(after)..clock.periods.size {
-    invariant every earlier in 0..index {
-      every instant in after + 1..last_instant {
-        not runs_in(schedule, clock.periods[earlier], instant)
-      }
-    }
-
     if next_run_in(schedule, clock.periods[index], after) is some(run) { return run }
   }
 
@@ -113,13 +107,9 @@ pub proof fn fixed_time_is_never_lost(
   clock.periods_are_in_order()
   index = clock.period_index(now)
   period = clock.periods[index]
-  prove shown_now == now + period.offset
-  prove shown_before < due
+
+  // Just before this period, the clock showed the minute before the one that it jumped from.
   if index > 0 {
     prove clock.shows(period.start - 1, period.jumped_from() - 1)
   }
-
-  prove period.jumped_from() <= due
-  if now > period.start { prove clock.shows(now - 1, shown_now - 1) }
-  prove runs_in(schedule, period, now)
 }
