@@ -27,7 +27,8 @@
 - A rewrite keeps the original's spelling unless another is shorter, and keeps impossible dates.
 - A shorthand is rewritten as five fields. `@reboot` is described, and has no runs.
 - `CRON_TZ` isn't applied, and gets a warning. So does a command that looks like a sixth field.
-- A range that pauses for two steps or more, such as `9-17/2`, isn't called uneven.
+- A step is judged within its own field, so `*/45` is uneven whatever the hours are. A range that
+  pauses for two steps or more, such as `9-17/2`, isn't called uneven.
 - Impossible dates aren't reported for a day field that begins with `*` or has every day.
 - Every coming change that skips or repeats one of a job's times is described, however few runs are
   listed.

@@ -23,9 +23,9 @@ Build it with `stet build -o tmp/cron-explain`, and then:
       Runs     Mon 2027-03-15 00:00 -04:00
                Mon 2027-03-15 00:15 -04:00
 
-    Line 4: */45 9 13 * fri remind
-      Means    At 09:00 and 09:45, on the 13th of every month, and also every Friday.
-      Compact  */45 9 13 * 5
+    Line 4: */45 9-10 13 * fri remind
+      Means    At 09:00, 09:45, 10:00 and 10:45, on the 13th of every month, and also every Friday.
+      Compact  */45 9-10 13 * 5
       Warning  "*/45" leaves uneven gaps: 45 minutes, but 15 where it starts again in the next hour.
       Warning  The day of the month and the weekday are both restricted, so either one is enough.
       Runs     Fri 2027-03-19 09:00 -04:00
