@@ -1,5 +1,6 @@
 // One of the five fields of a cron expression, such as `1-5,*/10`.
 import time
+import ./notation
 
 pub const weekday_names: [Str; 7] = [
   "Sunday", "Monday", "Tuesday", "Wednesday", "Thursday", "Friday", "Saturday",
@@ -25,12 +26,31 @@ fn Unit.highest_written(self) -> Value {
 // One item of a field's list. It picks `first` and each `step` after it, as far as `limit`.
 pub data Term { text: Text, first: Value, limit: Value, step: Step } where first <= limit
 
+spec fn Term.has(self, value: Int) -> Bool {
+  @first <= value <= @limit and (value - @first) % @step == 0
+}
+
+spec fn Term.picks(self, unit: Unit, value: Int) -> Bool {
+  if unit is :weekday {
+    value < 7 and (@has(value) or (value == 0 and @has(7)))
+  } else {
+    @has(value)
+  }
+}
+
 pub type Field {
   pub readonly unit: Unit,
   pub readonly text: Text,
   pub readonly terms: List<Term>,
   pub readonly picks: [Bool; 60],
 }
+  // A field picks just the values that its text names.
+  claim every value in 0..60 { @picks[value] == notation.names(@unit, @text, value) }
+  // However it's written, it picks something, and nothing that its unit doesn't have.
+  claim any value in 0..60 { @picks[value] }
+  claim every value in 0..60 {
+    if @picks[value] { @unit.low <= value <= @unit.high }
+  }
 
 pub type Mistake = bad_value(Text) | bad_step(Text) | backward_range(Text)
 pub data FieldError { unit: Unit, mistake: Mistake }
@@ -48,20 +68,54 @@ pub fn FieldError.message(self) -> Text {
 }
 
 pub fn Field.parse(unit: Unit, text: Str) -> Field {
-  terms = text.split(',').map(item => parse_term(unit, item))
+  claim succeeds == notation.is_valid(unit, text)
+  claim if succeeds { result.unit == unit and result.text == text }
+
+  terms = text.split(',').list().map(item => parse_term(unit, item))
   var picks = [false; 60]
-  for term in terms {
-    for value in term.first..=term.limit {
-      if (value - term.first) % term.step == 0 {
-        picks[if unit is :weekday { value % 7 } else { value }] = true
-      }
+  for at, term in terms {
+    invariant every value in 0..60 {
+      picks[value] == any done in terms[..at] { done.picks(unit, value) }
     }
+
+    term.mark(unit, edit picks)
   }
 
+  prove picks[if unit is :weekday { terms[0].first % 7 } else { terms[0].first }]
   Field { unit, text, terms, picks }
 }
 
+// Adds the term's values to `picks`.
+fn Term.mark(self, unit: Unit, edit picks: [Bool; 60]) {
+  proved require @limit <= notation.highest(unit)
+  claim every value in 0..60 { picks[value] == ((old picks)[value] or @picks(unit, value)) }
+
+  for number in @first..@limit + 1 {
+    invariant every value in 0..60 {
+      picks[value]
+        == ((old picks)[value]
+          or (value < number and @has(value) and not (unit is :weekday and value == 7))
+          or (unit is :weekday and value == 0 and 7 < number and @has(7)))
+    }
+
+    if (number - @first) % @step == 0 {
+      picks[if unit is :weekday { number % 7 } else { number }] = true
+    }
+  }
+}
+
 fn parse_term(unit: Unit, text: Str) -> Term {
+  claim succeeds == (notation.series(unit, text) is not none)
+  claim if succeeds {
+    unit.low <= result.first and result.limit <= notation.highest(unit)
+  }
+
+  claim if succeeds {
+    every value in 0..60 {
+      result.picks(unit, value) == notation.item_names(unit, text, value)
+    }
+  }
+
   (range, step_text) = text.cut('/')
   step = if step_text is some(digits) { parse_step(unit, digits) } else { 1 }
   if range == "*" {
@@ -89,16 +143,31 @@ fn parse_step(unit: Unit, text: Str) -> Step {
 }
 
 fn parse_value(unit: Unit, text: Str) -> Value {
+  claim if notation.number(unit, text) is some(value) {
+    succeeds and result == value
+  } else {
+    fails
+  }
+
   number = text.parse_digits(10) else named_value(unit, text)
   if number is some(value) and unit.low <= value <= unit.highest_written() { return value }
   fail FieldError { unit, mistake: :bad_value(text) }
 }
 
 fn named_value(unit: Unit, text: Str) -> Int? {
+  claim result == notation.named(unit, text)
+
   names: [Str] = match unit {
     :month => time.month_names
     :weekday => weekday_names
     :minute | :hour | :day => return none
+  }
+
+  prove names.size == notation.short_names(unit).size
+  prove every at in 0..names.size {
+    names[at].first_bytes(3) == notation.short_names(unit)[at]
+  } by {
+    cases at
   }
 
   index = try names.find_where(name => name.first_bytes(3).equals_no_case_ascii(text))

@@ -1,9 +1,14 @@
 // A five-field cron expression, and the dates and times of day that it matches.
 import time { Date }
 import ./field { Field, FieldError }
+import ./notation
 
 pub data Schedule { minute: Field, hour: Field, day: Field, month: Field, weekday: Field }
-  where day.unit is :day and weekday.unit is :weekday
+  where minute.unit is :minute
+    and hour.unit is :hour
+    and day.unit is :day
+    and month.unit is :month
+    and weekday.unit is :weekday
 
 pub type ParseError = field_count(Int) | bad_field(FieldError)
 
@@ -15,6 +20,23 @@ pub fn ParseError.message(self) -> Text {
 }
 
 pub fn Schedule.parse(expression: Str) -> Schedule {
+  // Any five valid fields are accepted, and each is read as the unit that its position gives it.
+  spec written = expression.bytes.word_list()
+  claim succeeds
+    == (written.size == 5
+      and notation.is_valid(:minute, written[0])
+      and notation.is_valid(:hour, written[1])
+      and notation.is_valid(:day, written[2])
+      and notation.is_valid(:month, written[3])
+      and notation.is_valid(:weekday, written[4]))
+  claim if succeeds {
+    result.minute.text == written[0]
+      and result.hour.text == written[1]
+      and result.day.text == written[2]
+      and result.month.text == written[3]
+      and result.weekday.text == written[4]
+  }
+
   words = expression.words().list()
   [minute, hour, day, month, weekday] = words else fail ParseError.field_count(words.size)
   Schedule {

@@ -1,3 +1,5 @@
+import ./drawn { Drawn }
+
 // The days of January 2027 that match. The 1st is a Friday.
 fn january_days(expression: Str) -> List<Int> {
   schedule = Schedule.parse(expression)
@@ -27,4 +29,11 @@ test "there have to be five good fields" {
   expect Schedule.parse("* * * *") fails :field_count(4)
   expect Schedule.parse("* * * * * *") fails :field_count(6)
   expect Schedule.parse("* * * 13 *") fails :bad_field(FieldError { unit: :month, .. })
+}
+
+// The proofs compare the parser with notation.stet. This gives a second opinion on both.
+test "each field picks the values that it was written from" (drawn: Drawn) {
+  schedule = Schedule.parse(drawn.expression())
+  fields = [schedule.minute, schedule.hour, schedule.day, schedule.month, schedule.weekday]
+  for position, field in fields { expect Set.of(field.values()) == drawn.values(position) }
 }
