@@ -14,10 +14,10 @@ pub spec fn runs_in(schedule: Schedule, period: Period, instant: Int) -> Bool {
     and any skipped in period.jumped_from()..period.jumped_to() { matches(schedule, skipped) }
 
   period.start <= instant < period.end
-    and if schedule.follows_clock() {
-      matches(schedule, reading)
-    } else {
+    and if schedule.has_fixed_times() {
       makes_up or (matches(schedule, reading) and not is_repeat)
+    } else {
+      matches(schedule, reading)
     }
 }
 
@@ -79,7 +79,7 @@ pub proof fn fixed_time_never_runs_twice(
   shown_earlier: Int,
   shown_now: Int,
 ) {
-  require not schedule.follows_clock() and runs_at(schedule, clock, now)
+  require schedule.has_fixed_times() and runs_at(schedule, clock, now)
   require earlier < now and clock.shows(earlier, shown_earlier) and clock.shows(now, shown_now)
 
   claim shown_earlier < shown_now
@@ -96,7 +96,7 @@ pub proof fn fixed_time_is_never_lost(
   shown_before: Int,
   shown_now: Int,
 ) {
-  require not schedule.follows_clock() and matches(schedule, due)
+  require schedule.has_fixed_times() and matches(schedule, due)
   require clock.shows(now - 1, shown_before) and clock.shows(now, shown_now) and due <= shown_now
   require every earlier: Instant, shown: Int {
     if earlier < now and clock.shows(earlier, shown) { shown < due }
@@ -112,4 +112,23 @@ pub proof fn fixed_time_is_never_lost(
   if index > 0 {
     prove clock.shows(period.start - 1, period.jumped_from() - 1)
   }
+}
+
+// Any other job runs just when the clock shows one of its times, so twice or never around a change.
+pub proof fn other_jobs_follow_the_clock(schedule: Schedule, clock: Clock, now: Int, shown: Int) {
+  require not schedule.has_fixed_times() and clock.shows(now, shown)
+
+  claim runs_at(schedule, clock, now) == matches(schedule, shown)
+
+  clock.periods_are_in_order()
+}
+
+// While the clock runs steadily, no job runs at a time that isn't its own.
+pub proof fn only_a_jump_moves_a_run(schedule: Schedule, clock: Clock, now: Int, shown: Int) {
+  require clock.shows(now - 1, shown - 1) and clock.shows(now, shown)
+  require runs_at(schedule, clock, now)
+
+  claim matches(schedule, shown)
+
+  clock.periods_are_in_order()
 }

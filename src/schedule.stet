@@ -93,8 +93,15 @@ pub fn Schedule.matches_date(self, date: Date) -> Bool {
   @month.has(date.month) and @matches_day(date.day, date.weekday() % 7)
 }
 
+// README.md's rule for which jobs run once for each of their times, whatever the clock does.
+pub spec fn Schedule.has_fixed_times(self) -> Bool {
+  @minute.text.bytes.first() != '*' and @hour.text.bytes.first() != '*'
+}
+
 // Such a job runs whenever the clock shows a time that matches, so a change can skip or repeat its
 // runs. Any other job has fixed times, and runs once for each of them.
 pub fn Schedule.follows_clock(self) -> Bool {
+  claim result == not @has_fixed_times()
+
   @minute.begins_with_star() or @hour.begins_with_star()
 }
