@@ -12,14 +12,19 @@ import ./spelling { spellings }
 pub fn rewrite(expression: Str) -> Text {
   claim if succeeds { result.size <= expression.size }
   claim if Schedule.parse(expression) returns original {
-    succeeds and Schedule.parse(result) returns rewritten and run_alike(rewritten, original)
+    succeeds
+      and Schedule.parse(result) returns rewritten
+      and run_alike(rewritten, original)
+      and alike_to_vixie(rewritten, original)
   }
 
   original = Schedule.parse(expression)
   var best: Text = expression
   for proposal in proposals(original) {
     // This holds whatever is proposed, so the spellings need no proof of their own.
-    invariant Schedule.parse(best) returns kept and run_alike(kept, original)
+    invariant Schedule.parse(best) returns kept
+      and run_alike(kept, original)
+      and alike_to_vixie(kept, original)
 
     candidate = proposal.applied_to(best)
     if candidate.size >= best.size { continue }
@@ -34,8 +39,25 @@ pub spec fn run_alike(a: Schedule, b: Schedule) -> Bool {
   every clock: Clock, instant: Int { runs_at(a, clock, instant) == runs_at(b, clock, instant) }
 }
 
+// All that Vixie cron goes by is the same: the times, whether they're fixed, and the dates.
+pub spec fn alike_to_vixie(a: Schedule, b: Schedule) -> Bool {
+  a.minute.picks == b.minute.picks
+    and a.hour.picks == b.hour.picks
+    and a.has_fixed_times() == b.has_fixed_times()
+    and every date: Date { vixie_runs_on(a, date) == vixie_runs_on(b, date) }
+}
+
+// Vixie cron needs both day fields to match if one begins with `*`, and otherwise either.
+pub spec fn vixie_runs_on(schedule: Schedule, date: Date) -> Bool {
+  on_day = schedule.day.has(date.day)
+  on_weekday = schedule.weekday.has(date.weekday() % 7)
+  has_star = schedule.day.text.bytes.first() == '*' or schedule.weekday.text.bytes.first() == '*'
+  schedule.month.has(date.month)
+    and if has_star { on_day and on_weekday } else { on_day or on_weekday }
+}
+
 fn is_equivalent(a: Schedule, b: Schedule) -> Bool {
-  claim if result { run_alike(a, b) }
+  claim if result { run_alike(a, b) and alike_to_vixie(a, b) }
 
   if a.follows_clock() != b.follows_clock() { return false }
   if a.minute.picks != b.minute.picks or a.hour.picks != b.hour.picks { return false }
@@ -50,21 +72,29 @@ fn has_same_dates(a: Schedule, b: Schedule) -> Bool {
     every date: Date { a.matches_date(date) == b.matches_date(date) }
   }
 
+  claim if result {
+    every date: Date { vixie_runs_on(a, date) == vixie_runs_on(b, date) }
+  }
+
   if a.month.picks != b.month.picks { return false }
   for day in 1..32 {
     invariant every done in 1..day {
-      every weekday in 0..7 { a.matches_day(done, weekday) == b.matches_day(done, weekday) }
+      every weekday in 0..7 { agree_on_day(a, b, done, weekday) }
     }
 
     for weekday in 0..7 {
-      invariant every done in 0..weekday { a.matches_day(day, done) == b.matches_day(day, done) }
+      invariant every done in 0..weekday { agree_on_day(a, b, day, done) }
 
-      if a.matches_day(day, weekday) != b.matches_day(day, weekday) { return false }
-      if a.vixie_matches_day(day, weekday) != b.vixie_matches_day(day, weekday) { return false }
+      if not agree_on_day(a, b, day, weekday) { return false }
     }
   }
 
   true
+}
+
+fn agree_on_day(a: Schedule, b: Schedule, day: Int, weekday: Int) -> Bool {
+  a.matches_day(day, weekday) == b.matches_day(day, weekday)
+    and a.vixie_matches_day(day, weekday) == b.vixie_matches_day(day, weekday)
 }
 
 // New texts for some of the fields. A star may have to move from one field of a pair to the other,
