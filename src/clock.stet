@@ -43,6 +43,19 @@ pub proof fn Clock.periods_are_in_order(self) {
   }
 }
 
+// The clock shows exactly one reading at each instant.
+pub proof fn Clock.shows_one_reading(self, instant: Instant) {
+  require instant < last_instant
+
+  claim any reading: Int { @shows(instant, reading) }
+  claim every a: Int, b: Int {
+    if @shows(instant, a) and @shows(instant, b) { a == b }
+  }
+
+  @periods_are_in_order()
+  prove @shows(instant, instant + @periods[@period_index(instant)].offset)
+}
+
 pub table ChangeProblem | message: Str {
   malformed             | "expected a change such as \"2027-03-14 02:00 -05:00 to -04:00\""
   no_jump               | "the offset doesn't change"
@@ -53,7 +66,43 @@ pub table ChangeProblem | message: Str {
 
 pub data ChangeError { line_number: Int, problem: ChangeProblem }
 
+// A line of the list. The offset changes just as the clock is about to show `reading`.
+pub data Change { reading: Reading, from: Offset, to: Offset }
+
+pub spec fn Change.instant(self) -> Int { @reading - @from }
+
+// The clock runs up to the change's reading at the old offset, and goes on at the new one.
+pub spec fn Clock.makes(self, change: Change) -> Bool {
+  @shows(change.instant() - 1, change.reading - 1)
+    and @shows(change.instant(), change.instant() + change.to)
+}
+
+// The clock makes every change in the list, and at any other instant just moves on by a minute.
+pub spec fn Clock.follows(self, lines: [Str]) -> Bool {
+  (every line in lines {
+    is_empty_line(line) or (parse_change(line) is some(change) and @makes(change))
+  })
+    and every instant in first_instant + 1..last_instant {
+      @ticks_at(instant) or any line in lines {
+        parse_change(line) is some(change) and change.instant() == instant
+      }
+    }
+}
+
+// The clock shows one minute more than it did a minute ago.
+pub spec fn Clock.ticks_at(self, instant: Int) -> Bool {
+  any period in @periods {
+    @shows(instant - 1, instant - 1 + period.offset) and @shows(instant, instant + period.offset)
+  }
+}
+
+pub spec fn Clock.stays_at(self, offset: Offset) -> Bool {
+  every instant in first_instant..last_instant { @shows(instant, instant + offset) }
+}
+
 pub fn Clock.steady(offset: Offset) -> Clock {
+  claim result.stays_at(offset)
+
   Clock {
     periods: [Period { start: first_instant, end: last_instant, offset, previous_offset: offset }],
   }
@@ -61,33 +110,81 @@ pub fn Clock.steady(offset: Offset) -> Clock {
 
 // Reads one change from each line, and returns none if there aren't any.
 pub fn Clock.parse(text: Str) -> Clock? {
-  var periods = List<Period>()
-  for index, line in text.lines() {
-    (content, _) = line.cut('#')
-    if content.is_blank() { continue }
-    add_change(edit periods, parse_change(content)) catch problem {
-      fail ChangeError { line_number: index + 1, problem }
-    }
+  claim if succeeds {
+    (result is none) == every line in text.lines() { is_empty_line(line) }
   }
 
-  if periods.is_empty() { none } else { Clock { periods } }
+  claim if succeeds and result is some(clock) { clock.follows(text.lines()) }
+
+  var periods = List<Period>()
+  lines = text.lines()
+  for index, line in lines {
+    invariant periods.is_empty() == every done in lines[..index] { is_empty_line(done) }
+    invariant every done in lines[..index] {
+      is_empty_line(done)
+        or (parse_change(done) is some(change)
+          and any at in 1..periods.size { periods[at].begins_with(change) })
+    }
+
+    invariant every at in 1..periods.size {
+      any done in lines[..index] {
+        parse_change(done) is some(change) and periods[at].begins_with(change)
+      }
+    }
+
+    if is_empty_line(line) { continue }
+    line_number = index + 1
+    change = parse_change(line) else fail ChangeError { line_number, problem: :malformed }
+    add_change(edit periods, change) catch problem { fail ChangeError { line_number, problem } }
+  }
+
+  if periods.is_empty() { return none }
+  clock = Clock { periods }
+  proof clock.ticks_within_periods()
+  clock
 }
 
-// Returns the period that the change begins, which lasts until another is added.
-fn parse_change(line: Str) -> Period {
-  (when, some(target)) =
-    line.words().list().join(" ").cut_text(" to ") else fail ChangeProblem.malformed
-  some(Timestamp { reading, has_seconds: false, offset: some(previous_offset) }) =
-    timestamp.parse(when) else fail ChangeProblem.malformed
-  offset = timestamp.parse_offset(target) else fail ChangeProblem.malformed
-  if offset == previous_offset { fail ChangeProblem.no_jump }
-
-  start = reading - previous_offset
-  if Reading.of(start + offset) is none { fail ChangeProblem.outside_calendar }
-  Period { start, end: last_instant, offset, previous_offset }
+proof fn Clock.ticks_within_periods(self) {
+  claim every instant in first_instant + 1..last_instant {
+    @ticks_at(instant) or any at in 1..@periods.size { @periods[at].start == instant }
+  } by {
+    period = @periods[@period_index(instant)]
+    prove period.start == instant or @shows(instant - 1, instant - 1 + period.offset)
+  }
 }
 
-fn add_change(edit periods: List<Period>, next: Period) {
+spec fn Period.begins_with(self, change: Change) -> Bool {
+  @start == change.instant() and @previous_offset == change.from and @offset == change.to
+}
+
+fn without_comment(line: Str) -> Str { line.cut('#').0 }
+
+pub fn is_empty_line(line: Str) -> Bool { without_comment(line).is_blank() }
+
+pub fn parse_change(line: Str) -> Change? {
+  (when, target) = without_comment(line).words().list().join(" ").cut_text(" to ")
+  some(Timestamp { reading, has_seconds: false, offset: some(from) }) =
+    timestamp.parse(when) else return none
+  Change { reading, from, to: try timestamp.parse_offset(try target) }
+}
+
+// Ends the last period, and adds one that lasts until there's another change.
+fn add_change(edit periods: List<Period>, change: Change) {
+  claim if succeeds {
+    periods.size == max(old periods.size, 1) + 1
+      and periods[periods.size - 1].begins_with(change)
+      and every at in 0..old periods.size {
+        periods[at].start == (old periods)[at].start
+          and periods[at].offset == (old periods)[at].offset
+          and periods[at].previous_offset == (old periods)[at].previous_offset
+      }
+  }
+
+  if change.to == change.from { fail ChangeProblem.no_jump }
+  start = change.reading - change.from
+  if Reading.of(start + change.to) is none { fail ChangeProblem.outside_calendar }
+
+  next = Period { start, end: last_instant, offset: change.to, previous_offset: change.from }
   previous = periods.pop() else Clock.steady(next.previous_offset).periods[0]
   if next.previous_offset != previous.offset { fail ChangeProblem.wrong_offset }
 

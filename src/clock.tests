@@ -25,6 +25,7 @@ test "a bad change is refused, with its line" {
   (line, problem) = each(
     ("2027-11-07 02:00 to -05:00", ChangeProblem.malformed),
     ("2027-11-07 02:00 -04:00", ChangeProblem.malformed),
+    ("2027-11-07 02:00 -04:00 to EST", ChangeProblem.malformed),
     ("2027-11-07 02:00:30 -04:00 to -05:00", ChangeProblem.malformed),
     ("2027-11-07 02:00 -04:00 to -04:00", ChangeProblem.no_jump),
     ("9999-12-31 23:30 -04:00 to -03:00", ChangeProblem.outside_calendar),
@@ -53,4 +54,46 @@ test "any changes are accepted or refused without a panic" (
   }
 
   _ = Clock.parse(text) catch _ { return }
+}
+
+// The proofs start from what each line was read as.
+test "a change is read as it's written" (change: Change, is_spread_out: Bool) {
+  line = "{timestamp.text(change.reading, change.from)} to {timestamp.offset_text(change.to)}"
+  written = if is_spread_out { "\t{line.replace(" ", " \t")} # to +01:00" } else { line }
+  expect parse_change(written) == change
+  expect not is_empty_line(written) and is_empty_line(" # {written}")
+}
+
+// The proofs would hold if every list were refused.
+test "two changes are accepted unless they're out of order, or share a skipped or repeated time" {
+  for first_jump in [-60, -30, 30, 60] {
+    for second_jump in [-60, -30, 30, 60] {
+      for later_by in [-120, -1, 0, 1, 29, 30, 31, 59, 60, 61, 89, 90, 119, 120, 121] {
+        first = Change { reading: 1000, from: 0, to: first_jump }
+        second = Change {
+          reading: 1000 + later_by + first_jump,
+          from: first_jump,
+          to: first_jump + second_jump,
+        }
+
+        is_fair = later_by > 0 and not jumped_over(first).has_any(jumped_over(second))
+        lines = [first, second].map(change => {
+          "{timestamp.text(change.reading, change.from)} to {timestamp.offset_text(change.to)}"
+        })
+
+        is_accepted = (Clock.parse(lines.join("\n")) is not none) catch _ { false }
+        expect (first, second, is_accepted) == (first, second, is_fair)
+      }
+    }
+  }
+}
+
+fn jumped_over(change: Change) -> Set<Int> {
+  lands_on = change.reading - change.from + change.to
+  var readings = Set<Int>()
+  for reading in min(change.reading, lands_on)..max(change.reading, lands_on) {
+    readings.add(reading)
+  }
+
+  readings
 }
