@@ -216,16 +216,59 @@ pub data LocalTime { reading: Reading, offset: Offset }
 pub fn LocalTime.instant(self) -> Instant { @reading - @offset }
 pub fn LocalTime.text(self) -> Text { timestamp.text(@reading, @offset) }
 
+// Whether the timestamp could mean this instant.
+pub spec fn Clock.means(self, stamp: Timestamp, instant: Int) -> Bool {
+  if stamp.offset is some(given) {
+    stamp.reading == instant + given
+  } else {
+    @shows(instant, stamp.reading)
+  }
+}
+
+// The timestamp means this time and no other, and the clock really shows it.
+pub spec fn Clock.is_time_of(self, stamp: Timestamp, time: LocalTime) -> Bool {
+  @shows(time.instant(), time.reading)
+    and every instant: Instant { @means(stamp, instant) == (instant == time.instant()) }
+}
+
 // A timestamp with an offset is converted to this clock, and one without is looked for on it.
 pub fn Clock.locate(self, stamp: Timestamp) -> LocalTime {
+  claim if succeeds { @is_time_of(stamp, result) }
+
+  // It only refuses a time for the reason that it gives.
+  claim if fails :skipped {
+    every instant: Instant { not @means(stamp, instant) }
+  }
+
+  claim if fails :repeated {
+    any first: Instant, second: Instant {
+      first < second and @means(stamp, first) and @means(stamp, second)
+    }
+  }
+
+  claim if fails :outside_calendar {
+    any instant: Instant, reading: Int {
+      @means(stamp, instant) and @shows(instant, reading) and not 0 <= reading < calendar.end
+    }
+  }
+
+  proof @periods_are_in_order()
   if stamp.offset is some(given) {
     instant = stamp.reading - given
     offset = @periods[@period_index(instant)].offset
+    prove @shows(instant, instant + offset)
     reading = Reading.of(instant + offset) else fail TimeProblem.outside_calendar
     return LocalTime { reading, offset }
   }
 
-  match @periods.filter(period => period.start <= stamp.reading - period.offset < period.end) {
+  showing = @periods.filter(period => period.start <= stamp.reading - period.offset < period.end)
+  prove if showing.size >= 2 {
+    showing[0].end <= showing[1].start
+      and @means(stamp, stamp.reading - showing[0].offset)
+      and @means(stamp, stamp.reading - showing[1].offset)
+  }
+
+  match showing {
     [] => fail TimeProblem.skipped
     [period] => LocalTime { reading: stamp.reading, offset: period.offset }
     else => fail TimeProblem.repeated

@@ -3,7 +3,7 @@ import io
 import system
 import ./clock { Clock }
 import ./report { Report }
-import ./timestamp
+import ./timestamp { Timestamp }
 
 // Explains each line of a crontab, and lists its coming runs.
 data Options {
@@ -25,7 +25,34 @@ fn read_clock(path: Path) -> Clock? {
   }
 }
 
+// With no changes, the clock stays at the offset of --from, or at UTC.
+spec fn is_clock_for(local_clock: Clock, lines: [Str], from: Timestamp) -> Bool {
+  if every line in lines { clock.is_empty_line(line) } {
+    local_clock.stays_at(from.offset else 0)
+  } else {
+    local_clock.follows(lines)
+  }
+}
+
 fn prepare_report(options: Options) -> Report {
+  // The runs start from the one instant that --from means on the report's clock.
+  claim if succeeds {
+    timestamp.parse(options.from) is some(from)
+      and result.clock.is_time_of(from, result.start)
+      and result.run_count == options.count
+  }
+
+  // That clock is the one that the file of changes describes.
+  claim if succeeds and timestamp.parse(options.from) is some(from) {
+    if options.changes is some(file) {
+      any io.read(path, _) returned contents {
+        path == file.path() and is_clock_for(result.clock, contents.utf8_lossy().lines(), from)
+      }
+    } else {
+      is_clock_for(result.clock, [], from)
+    }
+  }
+
   from = timestamp.parse(options.from)
     else fail BadInput { message: "--from has to be a time, such as \"2027-03-13 12:00 -05:00\"" }
 
