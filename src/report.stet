@@ -37,6 +37,32 @@ pub fn Report.explain(self, line_number: Int, text: Str, add: fn([u8]) fails io.
 }
 
 fn Report.explain_job(self, job: Job, add: fn([u8]) fails io.Error) -> Bool {
+  // A job is only refused if it can't be read.
+  claim if succeeds { result == (Schedule.parse(job.expression) succeeds) }
+
+  // Each run that's printed really happens after the start, and has the time that the clock shows.
+  claim before print_run(run: run) {
+    Schedule.parse(job.expression) returns schedule
+      and @is_coming_run(schedule, run.instant())
+      and @clock.shows(run.instant(), run.reading)
+  }
+
+  // It's later than those above it, and every run before it has been printed.
+  claim before print_run(run: run) {
+    every print_run(run: above) returned _ { above.instant() < run.instant() }
+  }
+
+  claim before print_run(run: run) {
+    Schedule.parse(job.expression) returns schedule
+      and @has_printed_runs_before(schedule, run.instant())
+  }
+
+  // As many are printed as were asked for, unless that's more than there are.
+  claim print_run.calls.size <= @run_count
+  claim if succeeds and Schedule.parse(job.expression) returns schedule {
+    print_run.calls.size == @run_count or @has_printed_runs_before(schedule, clock.last_instant)
+  }
+
   schedule = Schedule.parse(job.expression) catch e {
     add(row("Error", e.message()))
     return false
@@ -56,18 +82,37 @@ fn Report.explain_job(self, job: Job, add: fn([u8]) fails io.Error) -> Bool {
   true
 }
 
+spec fn Report.is_coming_run(self, schedule: Schedule, instant: Int) -> Bool {
+  instant > @start.instant() and runs.runs_at(schedule, @clock, instant)
+}
+
+spec fn Report.has_printed_runs_before(self, schedule: Schedule, end: Int) -> Bool {
+  every instant in @start.instant() + 1..end {
+    if runs.runs_at(schedule, @clock, instant) {
+      any print_run(run: run) returned _ { run.instant() == instant }
+    }
+  }
+}
+
 fn Report.list_runs(self, schedule: Schedule, add: fn([u8]) fails io.Error) {
   var latest = @start
   for index in 0..@run_count {
+    invariant print_run.calls.size == index and latest.instant() >= @start.instant()
+    invariant every print_run(run: above) returned _ { above.instant() <= latest.instant() }
+    invariant @has_printed_runs_before(schedule, latest.instant() + 1)
+
     label = if index == 0 { "Runs" } else { "" }
     latest = runs.next_run(schedule, @clock, latest.instant()) else {
       add(row(label, "No more before the year 10000."))
       return
     }
 
-    remark = jumps.remark(schedule, @clock, latest).map(text => "  ({text})") else ""
-    add(row(label, dated(latest) + remark))
+    print_run(label, latest, jumps.remark(schedule, @clock, latest), add)
   }
+}
+
+fn print_run(label: Str, run: LocalTime, remark: Text?, add: fn([u8]) fails io.Error) {
+  add(row(label, dated(run) + (remark.map(text => "  ({text})") else "")))
 }
 
 fn row(label: Str, text: Str) -> Text { "  {label.pad_end(9)}{printable(text)}\n" }
