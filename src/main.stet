@@ -65,14 +65,34 @@ fn prepare_report(options: Options) -> Report {
   Report { clock: local_clock, start, run_count: options.count }
 }
 
+fn read_crontab(file: cli.FileOrDash?) -> Text {
+  io.reader_or_stdin(file?.path()).read_all().utf8_lossy()
+}
+
 // Returns the number of lines that have mistakes.
 fn run(options: Options) -> Int {
+  // Each line is explained in turn, under its own number, whatever was wrong with those above it.
+  claim before Report.explain(report, line_number, text, _) {
+    last prepare_report(given) returned prepared
+      and given == options
+      and prepared == report
+      and line_number == Report.explain.calls.size + 1
+      and last read_crontab returned input
+      and input.lines().get(line_number - 1) == text
+  }
+
+  claim if succeeds {
+    last read_crontab returned input and Report.explain.calls.size == input.lines().size
+  }
+
+  claim if succeeds { (result > 0) == (Report.explain returned false) }
+
   report = prepare_report(options)
-  input = io.reader_or_stdin(options.file?.path()).read_all().utf8_lossy()
+  input = read_crontab(options.file)
   var mistakes = 0
   io.with_stdout(add => {
     add(report.heading())
-    for index, line in input.trim_prefix("\u{FEFF}").lines() {
+    for index, line in input.lines() {
       if not report.explain(index + 1, line, add) { mistakes += 1 }
     }
   })

@@ -19,6 +19,18 @@ pub fn Report.heading(self) -> Text { "Runs after {dated(@start)}\n" }
 
 // Passes the line's explanation to `add`, a row at a time. Returns false if the line has a mistake.
 pub fn Report.explain(self, line_number: Int, text: Str, add: fn([u8]) fails io.Error) -> Bool {
+  // A job gets its one explanation, and the only other mistake is an unknown shorthand.
+  claim if succeeds and Line.parse(text) is :job(job) {
+    Report.explain_job.calls.size == 1
+      and any Report.explain_job(report, explained, _) returned is_good {
+        report == self and explained == job and is_good == result
+      }
+  }
+
+  claim if succeeds and Line.parse(text) is not :job(_) {
+    result == (Line.parse(text) is not :unknown_shorthand(_))
+  }
+
   line = Line.parse(text)
   if line is not :ignored { add("\nLine {line_number}: {printable(text.trim())}\n") }
 
