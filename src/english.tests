@@ -1,3 +1,9 @@
+import time { Date }
+import ./calendar
+import ./drawn { Drawn }
+import ./listener { meaning_of }
+import ./search { first_match }
+
 fn said(expression: Str) -> Text { describe(Schedule.parse(expression)) }
 
 test "times of day" {
@@ -51,4 +57,62 @@ test "schedules that differ are never described alike" {
   }
 
   expect seen.size == minutes.size * hours.size * days.size
+}
+
+fn expect_true_times(minute: Str, hour: Str) {
+  schedule = Schedule.parse("{minute} {hour} * * *")
+  var firing = Set<Int>(), from = 0
+  while first_match(schedule, from, calendar.minutes_per_day) is some(reading) {
+    firing.add(reading)
+    from = reading + 1
+  }
+
+  sentence = describe(schedule)
+  expect (sentence, meaning_of(sentence).times) == (sentence, firing)
+}
+
+// In these years, each date but the leap day falls on every weekday.
+const first_day = Date { year: 2024, month: 1, day: 1 }.day_number()
+const last_day = Date { year: 2035, month: 12, day: 31 }.day_number()
+
+fn expect_true_dates(expression: Str) {
+  schedule = Schedule.parse(expression)
+  sentence = describe(schedule)
+  meaning = meaning_of(sentence)
+  for number in first_day..=last_day {
+    date = Date.from_day_number(number)
+    is_named = meaning.names(date.month, date.day, date.weekday() % 7)
+    if is_named != schedule.matches_date(date) { panic("{sentence} is wrong about {date}") }
+  }
+}
+
+test "the sentence names just the times and dates that fire" (drawn: Drawn) {
+  [minute, hour, ..] = drawn.expression().words().list() else panic("too few fields")
+  expect_true_times(minute, hour)
+  expect_true_dates(drawn.expression())
+  expect meaning_of(said(drawn.expression())).times
+    == meaning_of(said("{minute} {hour} * * *")).times
+}
+
+// Drawn fields are seldom regular enough for "Every ...", so these lie on both sides of each
+// wording.
+test "so it does where the times are regular, or nearly so" {
+  hours = [
+    "*", "0-23", "0-22", "1-23", "7", "7,8", "7-10", "7-11", "*/2", "1/2", "*/5", "*/6", "3/4",
+    "1,3,5,7,10", "0,9-11,14,23", "0,2,9-11,14,23",
+  ]
+
+  for hour in hours {
+    for step in [1, 2, 7, 10, 12, 15, 20, 29, 30, 31, 60] {
+      for first in [0, 1, step - 1, min(step, 59)] {
+        for last in [max(first, 44), 59] { expect_true_times("{first}-{last}/{step}", hour) }
+      }
+    }
+  }
+}
+
+test "so it does for each way to combine the day fields" {
+  day = each("*", "1-31", "*/2", "13", "2-31", "29-31")
+  weekday = each("*", "0-7", "*/2", "fri-sun", "0-2,6", "1-6")
+  expect_true_dates("0 0 {day} {each("*", "2", "1-3,12")} {weekday}")
 }
