@@ -1,4 +1,5 @@
 // A generated expression, which knows what it picks without the program's parser.
+import time
 
 pub type Form = star | star_step | single | range | range_step
 pub data Item { form: Form, a: u8, b: u8, step: u8 }
@@ -30,7 +31,7 @@ pub fn Drawn.expression(self) -> Text {
   [0, 1, 2, 3, 4].map(position => @items(position).map(item => item.0).join(",")).join(" ")
 }
 
-pub fn Drawn.begins_with_star(self, position: Int) -> Bool {
+fn Drawn.begins_with_star(self, position: Int) -> Bool {
   @fields[position].first.form is :star | :star_step
 }
 
@@ -46,4 +47,31 @@ pub fn Drawn.values(self, position: Int) -> Set<Int> {
   }
 
   values
+}
+
+// When a drawn expression's job is due, by the rules in README.md and NOTES.md.
+pub type DrawnJob {
+  values: List<Set<Int>>,
+  any_day: Bool,
+  any_weekday: Bool,
+  pub readonly has_fixed_times: Bool,
+}
+
+pub fn Drawn.job(self) -> DrawnJob {
+  values = [0, 1, 2, 3, 4].map(position => @values(position))
+  DrawnJob {
+    values,
+    any_day: @begins_with_star(2) and values[2].size == 31,
+    any_weekday: @begins_with_star(4) and values[4].size == 7,
+    has_fixed_times: not @begins_with_star(0) and not @begins_with_star(1),
+  }
+}
+
+// `wall` is what the clock shows, as though it were in UTC.
+pub fn DrawnJob.is_due(self, wall: Moment) -> Bool {
+  [minutes, hours, days, months, weekdays] = @values else panic("five")
+  (date, clock) = (time.date(wall), time.time_of_day(wall))
+  (on_day, on_weekday) = (days.has(date.day), weekdays.has(date.weekday() % 7))
+  on_date = if @any_day { on_weekday } else if @any_weekday { on_day } else { on_day or on_weekday }
+  on_date and months.has(date.month) and hours.has(clock.hour) and minutes.has(clock.minute)
 }

@@ -1,17 +1,16 @@
+import arrays
 import time { Date }
-import ./drawn { Drawn }
+import ./daemon { Diary }
+import ./drawn { Drawn, Item, Items }
 import ./examples { clock_of, new_york_changes, time_on }
+import ./timestamp
 
 // A cron daemon in New York, which wakes each minute from one day in 2027 to another. It returns
 // the times at which it starts the job.
 fn daemon_runs(drawn: Drawn, start: Moment, end: Moment) -> List<Text> {
   summer = Date { year: 2027, month: 3, day: 14 }.start_of_day() + 7h
   winter = Date { year: 2027, month: 11, day: 7 }.start_of_day() + 6h
-  [minutes, hours, days, months, weekdays] =
-    [0, 1, 2, 3, 4].map(at => drawn.values(at)) else panic("five")
-  any_day = drawn.begins_with_star(2) and days.size == 31
-  any_weekday = drawn.begins_with_star(4) and weekdays.size == 7
-  has_fixed_times = not drawn.begins_with_star(0) and not drawn.begins_with_star(1)
+  job = drawn.job()
 
   var started = List<Text>(), now = start, handled: Moment? = none
   while now < end {
@@ -20,26 +19,10 @@ fn daemon_runs(drawn: Drawn, start: Moment, end: Moment) -> List<Text> {
     wall = now - 1h * behind
 
     // For fixed times, it catches up on each minute that it hasn't handled yet.
-    var due = if has_fixed_times and handled is some(latest) { latest + 1m } else { wall }
+    var due = if job.has_fixed_times and handled is some(latest) { latest + 1m } else { wall }
     var is_due = false
     while due <= wall {
-      (date, clock) = (time.date(due), time.time_of_day(due))
-      (on_day, on_weekday) = (days.has(date.day), weekdays.has(date.weekday() % 7))
-      on_date = if any_day {
-        on_weekday
-      } else if any_weekday {
-        on_day
-      } else {
-        on_day or on_weekday
-      }
-
-      if on_date
-          and months.has(date.month)
-          and hours.has(clock.hour)
-          and minutes.has(clock.minute) {
-        is_due = true
-      }
-
+      if job.is_due(due) { is_due = true }
       handled = due
       due += 1m
     }
@@ -79,6 +62,124 @@ test "lists the runs that a daemon would start" (original: Drawn, in_spring: Boo
   })
 
   expect listed == expected
+}
+
+table Jump    | minutes: Int {
+  spring      | 60
+  fall        | -60
+  minute_on   | 1
+  minute_back | -1
+  half_on     | 30
+  half_back   | -30
+  hours_on    | 200
+  hours_back  | -200
+  day_on      | 1440
+  day_back    | -1440
+}
+
+type Minutes = Int where -70 <= it <= 70
+type Pause = Int where 0 <= it <= 90
+
+// Two changes in a row. The first comes `lead` minutes after one of the job's times, and the second
+// comes `pause` minutes after the soonest that's allowed.
+data Changes { first: Jump, lead: Minutes, second: Jump, pause: Pause }
+  where (first.minutes + second.minutes).abs() < 2 * 1440  // No two offsets are that far apart.
+
+// `walls` has what the clock shows in each minute from `start`, and `jumps` has positions in it.
+data Played { list: Text, start: Moment, walls: List<Moment>, jumps: List<Int> }
+
+fn Changes.played(self, due: Moment) -> Played {
+  (first, second) = (@first.minutes, @second.minutes)
+  (first_back, second_back) = (max(-first, 0), max(-second, 0))
+  var offset = -(max(max(first, first + second), 0) + min(min(first, first + second), 0)) / 2
+  var wall = due + 1m * (@lead - first_back - 120)
+  var played = Played { list: "", start: wall - 1m * offset, walls: [], jumps: [] }
+  for (steady, jump) in [
+    (first_back + 120, first),
+    (max(first_back + second_back + @pause, 1), second),
+    (second_back + 120, 0),
+  ] {
+    played.walls += List.filled_by(steady, index => wall + 1m * index)
+    wall += 1m * steady
+    if jump == 0 { break }
+    (from, to) = (timestamp.offset_text(offset), timestamp.offset_text(offset + jump))
+    played.list.add("{time.format(wall)[..16]} {from} to {to}\n")
+    played.jumps.push(played.walls.size)
+    (wall, offset) = (wall + 1m * jump, offset + jump)
+  }
+
+  played
+}
+
+// The text of the rows that have the label, and of the unlabeled ones below them.
+fn rows_labeled(label: Str, report: Report, line: Str) -> List<Text> {
+  var rows = List<Text>(), is_wanted = false
+  expect report.explain(1, line, bytes => {
+    row = bytes.utf8_lossy()
+    if not row.starts_with("   ") { is_wanted = row.starts_with("  {label} ") }
+    if is_wanted { rows.push(row[11..].trim_end()) }
+  })
+
+  rows
+}
+
+// The report starts `delay` minutes after one of the jumps.
+fn expect_rows_of_a_daemon(drawn: Drawn, changes: Changes, after_second: Bool, delay: Minutes) {
+  job = drawn.job()
+  new_year = Date { year: 2027, month: 12, day: 31 }.start_of_day()
+  var due = new_year
+  while not job.is_due(due) and due < new_year + 72h { due += 1m }
+
+  played = changes.played(due)
+  diary = Diary.keep(job, played.start, played.walls)
+  after = played.jumps[Int(after_second)] + delay
+  (runs, jumps) = (diary.runs_after(after), diary.jumps_after(after))
+
+  (clock, line) = (clock_of(played.list), drawn.expression())
+  start = time_on(clock, time.format(played.start + 1m * after))
+  report = Report { clock, start, run_count: runs.size }
+  expect rows_labeled("Runs", report, line).filter(row => not row.starts_with("Never")) == runs
+  expect rows_labeled("Clock", report, line) == jumps
+  expect rows_labeled("Clock", Report { ..report, run_count: 0 }, line) == jumps
+}
+
+test "the runs, their remarks and the Clock rows say what a daemon does" (
+  original: Drawn,
+  is_daily: Bool,
+  changes: Changes,
+  after_second: Bool,
+  delay: Minutes,
+) {
+  // Most drawn dates would leave nothing to compare.
+  var drawn = original
+  if is_daily {
+    for position in 2..5 { drawn.fields[position].first.form = :star }
+  }
+
+  expect_rows_of_a_daemon(drawn, changes, after_second, delay)
+}
+
+test "so they do for a start or a time that's at the very edge of a jump" {
+  minute = each(
+    Item { form: :range_step, a: 0, b: 59, step: 29 },
+    Item { form: :star_step, a: 0, b: 0, step: 29 },
+  )
+  hour = Item { form: :range, a: 0, b: 23, step: 0 }
+  star = Item { ..hour, form: :star }
+  drawn = Drawn {
+    fields: arrays.map([minute, hour, star, star, star], first => Items {
+      first,
+      second: none,
+      third: none,
+    }),
+  }
+
+  (first, second) = (each(Jump.spring, Jump.fall), each(Jump.spring, Jump.fall))
+  for lead in -1..=1 {
+    for delay in [-61, -60, -1, 0, 1, 29, 30, 59, 60] {
+      expect_rows_of_a_daemon(drawn, Changes { first, lead, second, pause: 0 }, false, delay)
+    }
+  }
 }
 
 test "a damaged line is explained or refused, without a panic" (at: u8, junk: Text) {
