@@ -1,3 +1,8 @@
+import ./calendar
+import ./drawn { Drawn }
+import ./examples { new_year, runs_between }
+import ./listener { values_in }
+
 const either_day =
   "The day of the month and the weekday are both restricted, so either one is enough."
 
@@ -28,4 +33,53 @@ test "a sixth field is pointed out" {
   expect warned("0 0 12 * *", "{word} report")
     == "\"{word}\" looks like a sixth field, but cron takes it as the command."
   expect warned("0 0 12 * *", each("monitor 5", "/bin/true")) == ""
+}
+
+// The months and days on which a job with these two fields runs in the year.
+fn dates_run_in(year: Int, days: Str, months: Str) -> Set<(Int, Int)> {
+  Set.of(runs_between("0 0 {days} {months} *", new_year(year), new_year(year + 1)).map(reading => {
+    date = calendar.date_of(reading)
+    (Int(date.month), Int(date.day))
+  }))
+}
+
+// The warnings have to name each date that was asked for and gets no run, and no other.
+fn expect_missing_dates_named(expression: Str, days: Set<Int>, months: Set<Int>) {
+  [_, _, day_field, month_field, _] = expression.words().list() else panic("five")
+  in_leap_year = dates_run_in(2028, day_field, month_field)
+  in_common_year = dates_run_in(2027, day_field, month_field)
+  asked = Set.of(months.keys().flat_map(month => days.keys().map(day => (month, day))))
+
+  var never_there = List<(Int, Int)>(), seldom_there = List<(Int, Int)>()
+  for warning in about(Schedule.parse(expression), "") {
+    if warning == "February has a 29th only in leap years." { seldom_there.push((2, 29)) }
+    (subject, some(dates)) =
+      warning.replace(" have no ", " has no ").cut_text(" has no ") else continue
+    for month in values_in(:month, subject) {
+      for day in values_in(:ordinal, dates.trim_suffix(".")) { never_there.push((month, day)) }
+    }
+  }
+
+  if day_field.starts_with("*") or days.size == 31 {
+    expect never_there + seldom_there == []
+  } else {
+    expect never_there.sorted() == asked.difference(in_leap_year).keys().sorted()
+    expect seldom_there == in_leap_year.difference(in_common_year).keys()
+  }
+}
+
+test "the impossible dates are those that get no run" (drawn: Drawn) {
+  expect_missing_dates_named(drawn.expression(), drawn.values(2), drawn.values(3))
+}
+
+test "so they are for any of a month's last days, in any one or two months" {
+  for bits in 1..16 {
+    days = [28, 29, 30, 31].filter(day => ((bits >> (day - 28)) & 1) == 1)
+    for first in 1..=12 {
+      for second in first..=12 {
+        expression = "0 0 {days.map(day => "{day}").join(",")} {first},{second} *"
+        expect_missing_dates_named(expression, Set.of(days), Set.of([first, second]))
+      }
+    }
+  }
 }
