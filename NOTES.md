@@ -29,6 +29,9 @@
 - `CRON_TZ` isn't applied, and gets a warning. So does a command that looks like a sixth field.
 - A step is judged within its own field, so `*/45` is uneven whatever the hours are. A range that
   pauses for two steps or more, such as `9-17/2`, isn't called uneven.
+- A step in the days is judged on the chosen months alone, as though they followed each other.
+- Each item of a list is judged by itself, so the gaps that a warning gives are that item's own. A
+  list gets no warning if it's evenly spaced as a whole, and misses no month.
 - Impossible dates aren't reported for a day field that begins with `*` or has every day.
 - Every coming change that skips or repeats one of a job's times is described, however few runs are
   listed.

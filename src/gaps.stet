@@ -16,7 +16,7 @@ pub fn uneven_steps(schedule: Schedule) -> List<Text> {
   var found = List<Text>()
   for (field, lengths) in cycles {
     // Another item may fill the gap, as in `*/40,20`.
-    if field.terms.size > 1 and lengths.all(length => is_evenly_spaced(field, length)) { continue }
+    if field.terms.size > 1 and is_evenly_spaced(field, lengths) { continue }
     found += field.terms.filter_map(term => warning(field.unit, term, lengths))
   }
 
@@ -34,36 +34,45 @@ fn month_lengths(months: Field) -> List<Int> {
   lengths
 }
 
-fn is_evenly_spaced(field: Field, length: Int) -> Bool {
-  values = field.values().filter(value => value < field.unit.low + length)
-  wrapped = values + values.first_items(1).map(first => first + length)
+// The gaps have to be the same in cycles of every length.
+fn is_evenly_spaced(field: Field, lengths: [Int]) -> Bool {
   var gaps = Set<Int>()
-  for index in 1..wrapped.size { gaps.add(wrapped[index] - wrapped[index - 1]) }
+  for length in lengths {
+    values = field.values().filter(value => value < field.unit.low + length)
+    first = values.first() else return false
+    wrapped = values + [first + length]
+    for index in 1..wrapped.size { gaps.add(wrapped[index] - wrapped[index - 1]) }
+  }
+
   gaps.size <= 1
 }
 
-// The distance from the term's last value in one cycle to its first in the next. It's none if the
-// month is over before the term begins.
-fn closing_gap(unit: Unit, term: Term, length: Int) -> Int? {
+// The distance from the term's first value in a cycle to its last. It's none if the month is over
+// before the term begins.
+fn spread(unit: Unit, term: Term, length: Int) -> Int? {
   // A week that begins on Sunday as 0 doesn't also end on it as 7.
   cycle_end = if unit is :weekday { term.first + 6 } else { unit.low + length - 1 }
   reach = min(term.limit, cycle_end) - term.first
-  if reach < 0 { none } else { length - (reach - reach % term.step) }
+  if reach < 0 { none } else { reach - reach % term.step }
 }
 
 fn warning(unit: Unit, term: Term, lengths: [Int]) -> Text? {
   if term.step == 1 { return none }
-  var gaps = lengths.filter_map(length => closing_gap(unit, term, length)).sorted()
-  gaps.dedup()
-  if gaps.all(gap => gap == term.step) { return none }
+
+  // These go from the term's last value in one cycle to its first in the next.
+  var gaps = lengths.filter_map(length => length - try spread(unit, term, length)).sorted()
+  if gaps.is_empty() { return none }
+  is_in_every_cycle = gaps.size == lengths.size
+  if is_in_every_cycle and gaps.all(gap => gap == term.step) { return none }
 
   (noun, cycle) = nouns(unit)
-  if term.step > term.limit - term.first {
+  if lengths.all(length => spread(unit, term, length) is none | some(0)) {
     return "\"{term.text}\" doesn't mean every {term.step} {noun}s: it picks just one {noun} in each {cycle}."
   }
 
   // A range with room for a whole step outside it, such as `9-17/2`, is meant to pause.
   if gaps.all(gap => gap >= 2 * term.step) { return none }
+  gaps.dedup()
   sizes = listed(gaps.map(gap => "{gap}"), "or")
   "\"{term.text}\" leaves uneven gaps: {term.step} {noun}s, but {sizes} where it starts again in the next {cycle}."
 }

@@ -1,3 +1,6 @@
+import ./calendar { Reading, minutes_per_day }
+import ./examples { new_year, runs_between }
+
 fn warned(expression: Str) -> Text { uneven_steps(Schedule.parse(expression)).join(" ") }
 
 test "an uneven step is reported with its odd gap" {
@@ -23,6 +26,13 @@ test "a step that's longer than its range is reported" {
   expect warned("0 0 */9223372036854775807 * *").contains("just one day in each month")
 }
 
+test "months of different lengths are judged together" {
+  (fields, item, step) =
+    each(("31/31 *", "31/31", 31), ("*/30 2", "*/30", 30), ("1,*/31 *", "*/31", 31))
+  expect warned("0 0 {fields} *")
+    == "\"{item}\" doesn't mean every {step} days: it picks just one day in each month."
+}
+
 test "even steps and deliberate pauses aren't" {
   expect warned(each("*/15 */6 * */3 *", "5/20 1-23/2 * * *", "*/60 */24 * */12 0-7/7")) == ""
   expect warned(each("0-30/10 9-17/2 1-7/2 * *", "*/40,20 * * * *", "0 0 */2 4-4 *")) == ""
@@ -33,4 +43,146 @@ test "a step over the whole hour or day is uneven just when it doesn't divide it
     expect warned("*/{step} * * * *").is_empty() == (60 % step == 0)
     expect warned("0 */{step} * * *").is_empty() == (24 % step == 0)
   }
+}
+
+// One field of a job, to try steps in. Gaps are counted in the runs that `*` would have there, so a
+// month that isn't chosen doesn't count.
+type Trial { unit: Unit, months: Text, end: Reading, slots: Map<Reading, Int> }
+
+const start = new_year(2027)
+
+fn Trial.new(unit: Unit, months: Str = "*") -> Trial {
+  end = match unit {
+    :minute => start + 3 * 60
+    :hour => start + 3 * minutes_per_day
+    :weekday => start + 21 * minutes_per_day
+    :day | :month => new_year(2033)  // two leap years
+  }
+
+  var trial = Trial { unit, months, end, slots: Map() }
+  for slot, reading in runs_between(trial.expression("*"), start, end) {
+    trial.slots[reading] = slot
+  }
+
+  trial
+}
+
+fn Trial.expression(self, field: Str) -> Text {
+  match @unit {
+    :minute => "{field} * * * *"
+    :hour => "0 {field} * * *"
+    :day => "0 0 {field} {@months} *"
+    :month => "0 0 1 {field} *"
+    :weekday => "0 0 * * {field}"
+  }
+}
+
+// Numbers the hours, days, weeks, months or years in which the field starts again.
+fn Trial.cycle_of(self, reading: Reading, counts_from_sunday: Bool) -> Int {
+  date = calendar.date_of(reading)
+  match @unit {
+    :minute => reading / 60
+    :hour => reading / minutes_per_day
+    :day => date.year * 12 + date.month
+    :month => date.year
+    :weekday => date.day_number()
+      - if counts_from_sunday { date.weekday() % 7 } else { date.weekday() }
+  }
+}
+
+// The gaps between real runs: those inside one cycle, and those from one cycle to a later one.
+type Gaps { inside: Set<Int>, across: Set<Int> }
+
+fn Trial.real_gaps(self, field: Str, counts_from_sunday: Bool = true) -> Gaps {
+  runs = runs_between(@expression(field), start, @end)
+  var gaps = Gaps { inside: Set(), across: Set() }
+  for at in 1..runs.size {
+    (before, now) = (runs[at - 1], runs[at])
+    is_inside = @cycle_of(before, counts_from_sunday) == @cycle_of(now, counts_from_sunday)
+    edit kind = if is_inside { gaps.inside } else { gaps.across }
+    kind.add(@slots[now] - @slots[before])
+  }
+
+  gaps
+}
+
+fn Trial.misses_a_month(self, field: Str) -> Bool {
+  with_runs = Set.of(runs_between(@expression(field), start, @end).map(run => @cycle_of(run, true)))
+  @unit is :day and @slots.any((slot, _) => not with_runs.has(@cycle_of(slot, true)))
+}
+
+data Stepped { first: Int, limit: Int, step: Int }
+
+fn Stepped.text(self) -> Text { "{@first}-{@limit}/{@step}" }
+
+// What has to be said of one item, going only by the runs that it has.
+fn Trial.true_warning(self, item: Stepped) -> Text? {
+  (text, step) = (item.text(), item.step)
+  Gaps { inside, across } = @real_gaps(text, item.first == 0)
+  (noun, cycle) = [
+    ("minute", "hour"),
+    ("hour", "day"),
+    ("day", "month"),
+    ("month", "year"),
+    ("day", "week"),
+  ][Int(@unit)]
+
+  if step == 1 or inside.union(across).all(gap => gap == step) { return none }
+  if inside.is_empty() {
+    return "\"{text}\" doesn't mean every {step} {noun}s: it picks just one {noun} in each {cycle}."
+  }
+
+  expect inside == Set.of([step])
+  if across.all(gap => gap >= 2 * step) { return none }
+  sizes = listed(across.keys().sorted().map(gap => "{gap}"), "or")
+  "\"{text}\" leaves uneven gaps: {step} {noun}s, but {sizes} where it starts again in the next {cycle}."
+}
+
+fn Trial.expect_true_warnings(self, items: [Stepped]) {
+  field = items.map(item => item.text()).join(",")
+  gaps = @real_gaps(field)
+  is_even_list =
+    items.size > 1 and gaps.inside.union(gaps.across).size <= 1 and not @misses_a_month(field)
+  expected = if is_even_list { [] } else { items.filter_map(item => @true_warning(item)) }
+  expression = @expression(field)
+  expect (expression, uneven_steps(Schedule.parse(expression))) == (expression, expected)
+}
+
+test "every step in the months or the weekdays is judged as its runs show" {
+  (unit, low, high) = each((Unit.month, 1, 12), (Unit.weekday, 0, 7))
+  trial = Trial(unit)
+  for first in low..=high {
+    for limit in first..=high {
+      for step in 1..=high + 1 { trial.expect_true_warnings([Stepped { first, limit, step }]) }
+    }
+  }
+}
+
+test "so are steps in the days, in months of each length" {
+  trial = Trial(:day, each("*", "1", "2", "4", "2,4", "1,2"))
+  for first in [1, 2, 15, 28, 29, 30, 31] {
+    for step in 2..=32 {
+      trial.expect_true_warnings([Stepped { first, limit: 31, step }])
+    }
+  }
+}
+
+type Choice { a: u8, b: u8, step: u8, runs_to_end: Bool }
+type Choices = List<Choice> where 1 <= it.size <= 3
+
+test "so is any list of steps, in any field" (unit: Unit, choices: Choices, month_bits: u16) {
+  months = List.filled_by(12, at => at + 1).filter(month => ((month_bits >> (month - 1)) & 1) == 0)
+  count = (if unit is :weekday { 7 } else { unit.high }) - unit.low + 1
+  items = choices.map(choice => {
+    (a, b) =
+      (Int(choice.a) % count, if choice.runs_to_end { count - 1 } else { Int(choice.b) % count })
+    Stepped {
+      first: unit.low + min(a, b),
+      limit: unit.low + max(a, b),
+      step: Int(choice.step) % (count + 2) + 1,
+    }
+  })
+
+  month_field = if months.is_empty() { "*" } else { months.map(month => "{month}").join(",") }
+  Trial(unit, month_field).expect_true_warnings(items)
 }
