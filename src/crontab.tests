@@ -1,3 +1,5 @@
+import ./drawn { Drawn }
+
 fn job(expression: Str, command: Str) -> Line { :job(Job { expression, command }) }
 
 test "a job's fields are split from its command" {
@@ -15,4 +17,29 @@ test "shorthands stand for five fields" {
   expect Line.parse("@weekly\trotate logs") == job("0 0 * * 0", "rotate logs")
   expect Line.parse("@reboot start") == :at_startup
   expect Line.parse("@often start") == :unknown_shorthand("@often")
+}
+
+test "each shorthand is the one in crontab(5)" {
+  (word, expression) = each(
+    ("@hourly", "0 * * * *"),
+    ("@daily", "0 0 * * *"),
+    ("@midnight", "0 0 * * *"),
+    ("@weekly", "0 0 * * 0"),
+    ("@monthly", "0 0 1 * *"),
+    ("@yearly", "0 0 1 1 *"),
+    ("@annually", "0 0 1 1 *"),
+  )
+
+  expect Line.parse("{word} run") == job(expression, "run")
+}
+
+// The proofs start from the expression that a line was read as.
+test "any five fields are found, whatever the spacing and the command" (
+  drawn: Drawn,
+  command: Text,
+  has_tabs: Bool,
+) {
+  blank = if has_tabs { "\t \t" } else { " " }
+  line = "{blank}{drawn.expression().replace(" ", blank)}{blank}{command}"
+  expect Line.parse(line) == job(drawn.expression(), command.trim())
 }
