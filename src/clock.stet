@@ -11,7 +11,11 @@ pub type Instant = Int where first_instant <= it <= last_instant
 
 // The time from one change up to the next, during which the clock runs steadily.
 pub data Period { start: Instant, end: Instant, offset: Offset, previous_offset: Offset }
-  where start < end and start + previous_offset <= end + offset
+  where start < end
+    and start + previous_offset <= end + offset
+    // Only the first period begins without a jump, and a jump stays within the calendar.
+    and (offset == previous_offset
+      or (0 <= start + previous_offset < calendar.end and 0 <= start + offset < calendar.end))
 
 // What the clock was about to show as the period began.
 pub fn Period.jumped_from(self) -> Int { @start + @previous_offset }
@@ -19,13 +23,16 @@ pub fn Period.jumped_from(self) -> Int { @start + @previous_offset }
 // What it showed instead.
 pub fn Period.jumped_to(self) -> Int { @start + @offset }
 
-pub type Clock { pub readonly periods: List<Period> }
-  where periods.size > 0
+pub type Clock { pub readonly periods: List<Period> } where covers_all_time(periods)
+
+fn covers_all_time(periods: [Period]) -> Bool {
+  periods.size > 0
     and periods[0].start == first_instant
     and periods[periods.size - 1].end == last_instant
     and every i in 1..periods.size {
       periods[i].start == periods[i - 1].end and periods[i].previous_offset == periods[i - 1].offset
     }
+}
 
 pub spec fn Clock.shows(self, instant: Int, reading: Int) -> Bool {
   any period in @periods {
@@ -119,6 +126,7 @@ pub fn Clock.parse(text: Str) -> Clock? {
   var periods = List<Period>()
   lines = text.lines()
   for index, line in lines {
+    invariant periods.is_empty() or covers_all_time(periods)
     invariant periods.is_empty() == every done in lines[..index] { is_empty_line(done) }
     invariant every done in lines[..index] {
       is_empty_line(done)
@@ -170,6 +178,10 @@ pub fn parse_change(line: Str) -> Change? {
 
 // Ends the last period, and adds one that lasts until there's another change.
 fn add_change(edit periods: List<Period>, change: Change) {
+  claim if succeeds and ((old periods).is_empty() or covers_all_time(old periods)) {
+    covers_all_time(periods)
+  }
+
   claim if succeeds {
     periods.size == max(old periods.size, 1) + 1
       and periods[periods.size - 1].begins_with(change)

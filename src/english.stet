@@ -1,5 +1,5 @@
 // Describes a schedule in one English sentence.
-import ./field { Field }
+import ./field { Field, Value }
 import ./schedule { Schedule }
 import ./timestamp { hours_and_minutes }
 import ./words { listed, listed_spans }
@@ -12,7 +12,9 @@ pub fn describe(schedule: Schedule) -> Text {
 }
 
 // Returns the distance between neighbors, if it's always the same.
-fn stride(values: [Int]) -> Int? {
+fn stride(values: [Value]) -> Int? {
+  claim if result is some(step) { step.abs() < 60 }
+
   [first, second, ..] = values else return none
   step = second - first
   for index, value in values {
@@ -26,7 +28,9 @@ fn each_of(step: Int, unit: Str) -> Text {
   if step == 1 { "Every {unit}" } else { "Every {step} {unit}s" }
 }
 
-fn times_of_day(minutes: [Int], hours: [Int]) -> Text {
+fn times_of_day(minutes: [Value], hours: [Value]) -> Text {
+  require 1 <= minutes.size <= 60 and 1 <= hours.size <= 60
+
   if minutes is [minute]
       and hours.size > short_list
       and hours.size < 24
@@ -58,12 +62,16 @@ fn times_of_day(minutes: [Int], hours: [Int]) -> Text {
   "At {numbered("minute", minutes)} of {hour_text}"
 }
 
-fn numbered(unit: Str, values: [Int]) -> Text {
+fn numbered(unit: Str, values: [Value]) -> Text {
+  require values.size > 0
+
   plural = if values.size == 1 { "" } else { "s" }
   "{unit}{plural} {series(values, value => "{value}")}"
 }
 
-fn series(values: [Int], name: fn(Int) -> Text) -> Text {
+fn series(values: [Value], name: fn(Value) -> Text) -> Text {
+  require values.size > 0
+
   if values is [first, second, third, _, _, .., last] and stride(values) is some(2..=59) {
     "{name(first)}, {name(second)}, {name(third)}, ..., {name(last)}"
   } else {
@@ -93,6 +101,7 @@ fn dates(schedule: Schedule) -> Text {
 
 // Sunday comes last if Saturday is there too, to keep a weekend together.
 fn weekdays(field: Field) -> Text {
-  values = field.values().map(weekday => if weekday == 0 and field.has(6) { 7 } else { weekday })
+  values: List<Value> =
+    field.values().map(weekday => if weekday == 0 and field.has(6) { 7 } else { weekday })
   listed_spans(values.sorted(), words.weekday_name)
 }

@@ -177,8 +177,11 @@ fn named_value(unit: Unit, text: Str) -> Int? {
 pub fn Field.has(self, value: Int) -> Bool { 0 <= value < 60 and @picks[value] }
 
 // The values that the field picks, in order. Sunday is 0.
-pub fn Field.values(self) -> List<Int> {
-  var values = List<Int>()
+pub fn Field.values(self) -> List<Value> {
+  claim result.size > 0 and result.size <= 60
+  claim every value in result { @unit.low <= value <= @unit.high and @has(value) }
+
+  var values = List<Value>()
   for value in @unit.low..=@unit.high {
     if @has(value) { values.push(value) }
   }

@@ -4,8 +4,11 @@ import ./field { Field, Term, Unit }
 import ./schedule { Schedule }
 import ./words { listed }
 
+// How many values a field goes through before it starts again.
+type Length = Int where 7 <= it <= 60
+
 pub fn uneven_steps(schedule: Schedule) -> List<Text> {
-  cycles: [(Field, List<Int>); 5] = [
+  cycles: [(Field, List<Length>); 5] = [
     (schedule.minute, [60]),
     (schedule.hour, [24]),
     (schedule.day, month_lengths(schedule.month)),
@@ -23,8 +26,10 @@ pub fn uneven_steps(schedule: Schedule) -> List<Text> {
   found
 }
 
-fn month_lengths(months: Field) -> List<Int> {
-  var lengths = List<Int>()
+fn month_lengths(months: Field) -> List<Length> {
+  require months.unit is :month
+
+  var lengths = List<Length>()
   for common_or_leap_year in [2001, 2000] {
     for month in months.values() {
       lengths.push_unique(time.days_in_month(common_or_leap_year, month))
@@ -35,13 +40,13 @@ fn month_lengths(months: Field) -> List<Int> {
 }
 
 // The gaps have to be the same in cycles of every length.
-fn is_evenly_spaced(field: Field, lengths: [Int]) -> Bool {
+fn is_evenly_spaced(field: Field, lengths: [Length]) -> Bool {
   var gaps = Set<Int>()
   for length in lengths {
     values = field.values().filter(value => value < field.unit.low + length)
     first = values.first() else return false
-    wrapped = values + [first + length]
-    for index in 1..wrapped.size { gaps.add(wrapped[index] - wrapped[index - 1]) }
+    for index in 1..values.size { gaps.add(values[index] - values[index - 1]) }
+    gaps.add(first + length - values[values.size - 1])
   }
 
   gaps.size <= 1
@@ -49,14 +54,14 @@ fn is_evenly_spaced(field: Field, lengths: [Int]) -> Bool {
 
 // The distance from the term's first value in a cycle to its last. It's none if the month is over
 // before the term begins.
-fn spread(unit: Unit, term: Term, length: Int) -> Int? {
+fn spread(unit: Unit, term: Term, length: Length) -> Int? {
   // A week that begins on Sunday as 0 doesn't also end on it as 7.
   cycle_end = if unit is :weekday { term.first + 6 } else { unit.low + length - 1 }
   reach = min(term.limit, cycle_end) - term.first
   if reach < 0 { none } else { reach - reach % term.step }
 }
 
-fn warning(unit: Unit, term: Term, lengths: [Int]) -> Text? {
+fn warning(unit: Unit, term: Term, lengths: [Length]) -> Text? {
   if term.step == 1 { return none }
 
   // These go from the term's last value in one cycle to its first in the next.

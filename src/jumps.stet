@@ -1,6 +1,6 @@
 // Says what the clock's changes do to a job.
 import ./calendar { Reading }
-import ./clock { Clock, Instant, LocalTime, Period }
+import ./clock { Clock, Instant, LocalTime, Period, last_instant }
 import ./schedule { Schedule }
 import ./search { first_match }
 import ./timestamp { time_text }
@@ -23,6 +23,8 @@ pub fn remark(schedule: Schedule, clock: Clock, run: LocalTime) -> Text? {
 
 // Describes each change that skips or repeats one of the job's times after the given instant.
 pub fn effects(schedule: Schedule, clock: Clock, after: Instant) -> List<Text> {
+  require after < last_instant
+
   clock.periods[clock.period_index(after)..].filter_map(period => {
     outcome = try outcome_of(schedule, period, after)
     "{jump_text(period)}. That {outcome}."
@@ -47,6 +49,8 @@ fn outcome_of(schedule: Schedule, period: Period, after: Instant) -> Text? {
 }
 
 fn jump_text(period: Period) -> Text {
+  require period.offset != period.previous_offset
+
   (from, to) = (period.jumped_from(), period.jumped_to())
   new_date = if calendar.date_of(to) == calendar.date_of(from) {
     ""

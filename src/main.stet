@@ -1,3 +1,6 @@
+// A panic on one line would stop the others from being explained.
+must only panic explicitly
+
 import cli
 import io
 import system

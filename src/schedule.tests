@@ -35,5 +35,7 @@ test "there have to be five good fields" {
 test "each field picks the values that it was written from" (drawn: Drawn) {
   schedule = Schedule.parse(drawn.expression())
   fields = [schedule.minute, schedule.hour, schedule.day, schedule.month, schedule.weekday]
-  for position, field in fields { expect Set.of(field.values()) == drawn.values(position) }
+  for position, field in fields {
+    expect field.values().map(value => Int(value)) == drawn.values(position).keys().sorted()
+  }
 }

@@ -1,5 +1,5 @@
 // Proposes short ways to write a field. The search is greedy, so it may miss the very shortest.
-import ./field { Field, Unit }
+import ./field { Field, Unit, Value }
 
 // Returns texts that pick the same values as the field, with the plainest first. If a text that
 // begins with `*` can do that, one of them does.
@@ -15,10 +15,14 @@ pub fn spellings(field: Field) -> List<Text> {
 // Each style may use all that the one before it does.
 type Style = ranges | steps | star_first
 
-// An item of a list, which picks `first` and each `step` after it, up to `last`.
-type Item { first: Int, last: Int, step: Int, is_star: Bool = false }
+type Stride = Int where 1 <= it <= 60
 
-fn Item.has(self, value: Int) -> Bool { @first <= value <= @last and (value - @first) % @step == 0 }
+// An item of a list, which picks `first` and each `step` after it, up to `last`.
+type Item { first: Value, last: Value, step: Stride, is_star: Bool = false }
+
+fn Item.has(self, value: Value) -> Bool {
+  @first <= value <= @last and (value - @first) % @step == 0
+}
 
 fn Item.text(self) -> Text {
   if @first == @last and not @is_star { return "{@first}" }
@@ -27,12 +31,12 @@ fn Item.text(self) -> Text {
 }
 
 // How many characters it saves over listing the values that it takes from `left`.
-fn Item.saving(self, left: [Int]) -> Int {
+fn Item.saving(self, left: [Value]) -> Int {
   left.sum(value => if not @has(value) { 0 } else if value < 10 { 2 } else { 3 }) - @text().size - 1
 }
 
 // Covers the lowest value that's left with the item that saves most, until none is left.
-fn spell(unit: Unit, values: [Int], style: Style) -> Text {
+fn spell(unit: Unit, values: [Value], style: Style) -> Text {
   var wanted = [false; 60], left = copy values, texts = List<Text>()
   for value in values { wanted[value] = true }
   while left.first() is some(lowest) {
@@ -50,13 +54,13 @@ fn spell(unit: Unit, values: [Int], style: Style) -> Text {
 }
 
 // Returns the longest run of wanted values that starts at `first`.
-fn longest_run(wanted: [Bool], first: Int, step: Int) -> Item {
+fn longest_run(wanted: [Bool; 60], first: Value, step: Stride) -> Item {
   var last = first
   while wanted.get(last + step) == true { last += step }
   Item { first, last, step }
 }
 
-fn ranges_from(wanted: [Bool], first: Int, max_step: Int) -> List<Item> {
+fn ranges_from(wanted: [Bool; 60], first: Value, max_step: Value) -> List<Item> {
   var items: List<Item> = [Item { first, last: first, step: 1 }]
   for step in 1..=max_step {
     run = longest_run(wanted, first, step)
@@ -70,7 +74,7 @@ fn ranges_from(wanted: [Bool], first: Int, max_step: Int) -> List<Item> {
 
 // Returns each `*/n` that picks the value, and nothing unwanted. The unit's lowest has to be
 // wanted.
-fn stars_over(unit: Unit, wanted: [Bool], value: Int) -> List<Item> {
+fn stars_over(unit: Unit, wanted: [Bool; 60], value: Value) -> List<Item> {
   var items = List<Item>()
   for step in 1..=unit.high - unit.low + 1 {
     run = longest_run(wanted, unit.low, step)

@@ -1,6 +1,6 @@
 // Puts numbers and lists into English.
 import time
-import ./field { weekday_names }
+import ./field { Value, weekday_names }
 
 // Joins "a", "b" and "c" as "a, b and c".
 pub fn listed(items: [Text], conjunction: Str = "and") -> Text {
@@ -22,14 +22,23 @@ pub fn ordinal(number: Int) -> Text {
   "{number}{suffix}"
 }
 
-pub fn month_name(month: Int) -> Text { time.month_names[month - 1] }
+pub fn month_name(month: Value) -> Text {
+  require 1 <= month <= 12
+
+  time.month_names[month - 1]
+}
 
 // Sunday is both 0 and 7.
-pub fn weekday_name(weekday: Int) -> Text { weekday_names[weekday % 7] }
+pub fn weekday_name(weekday: Value) -> Text { weekday_names[weekday % 7] }
 
 // Returns the first and last number of each unbroken run in a rising list.
-pub fn spans(values: [Int]) -> List<(Int, Int)> {
-  var found = List<(Int, Int)>()
+pub fn spans(values: [Value]) -> List<(Value, Value)> {
+  claim result.is_empty() == values.is_empty()
+  claim every span in result {
+    span.0 <= span.1 and values.has(span.0) and values.has(span.1)
+  }
+
+  var found = List<(Value, Value)>()
   for value in values {
     if edit found.last() is some(span) and span.1 == value - 1 {
       span.1 = value
@@ -42,7 +51,9 @@ pub fn spans(values: [Int]) -> List<(Int, Int)> {
 }
 
 // Names a rising list, with three or more in a row shortened, as in "1 through 5 and 9".
-pub fn listed_spans(values: [Int], name: fn(Int) -> Text) -> Text {
+pub fn listed_spans(values: [Value], name: fn(Value) -> Text) -> Text {
+  require values.size > 0
+
   var items = List<Text>()
   for (first, last) in spans(values) {
     if last - first >= 2 {
