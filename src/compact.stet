@@ -10,6 +10,7 @@ import ./spelling { spellings }
 
 // Returns the expression itself if nothing shorter is found.
 pub fn rewrite(expression: Str) -> Text {
+  claim terminates
   claim if succeeds { result.size <= expression.size }
   claim if Schedule.parse(expression) returns original {
     succeeds

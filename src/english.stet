@@ -8,6 +8,8 @@ import ./words { listed, listed_spans }
 const short_list = 4
 
 pub fn describe(schedule: Schedule) -> Text {
+  claim terminates
+
   "{times_of_day(schedule.minute.values(), schedule.hour.values())}, {dates(schedule)}."
 }
 

@@ -8,6 +8,8 @@ import ./words { listed }
 
 // Returns a remark for a run that's at an awkward time.
 pub fn remark(schedule: Schedule, clock: Clock, run: LocalTime) -> Text? {
+  claim terminates
+
   index = clock.period_index(run.instant())
   period = clock.periods[index]
   if run.instant() == period.start and not schedule.follows_clock() {
@@ -24,6 +26,7 @@ pub fn remark(schedule: Schedule, clock: Clock, run: LocalTime) -> Text? {
 // Describes each change that skips or repeats one of the job's times after the given instant.
 pub fn effects(schedule: Schedule, clock: Clock, after: Instant) -> List<Text> {
   require after < last_instant
+  claim terminates
 
   clock.periods[clock.period_index(after)..].filter_map(period => {
     outcome = try outcome_of(schedule, period, after)
@@ -65,6 +68,8 @@ fn jump_text(period: Period) -> Text {
 fn times_between(schedule: Schedule, from: Int, until: Int) -> Text? {
   var times = List<Reading>(), at = from
   while first_match(schedule, at, until) is some(reading) {
+    decreases until - at
+
     times.push(reading)
     at = reading + 1
   }

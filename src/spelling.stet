@@ -40,12 +40,15 @@ fn spell(unit: Unit, values: [Value], style: Style) -> Text {
   var wanted = [false; 60], left = copy values, texts = List<Text>()
   for value in values { wanted[value] = true }
   while left.first() is some(lowest) {
+    decreases left.size
+
     var items = if style is :star_first { stars_over(unit, wanted, lowest) } else { [] }
     if style is not :star_first or not texts.is_empty() {
       items += ranges_from(wanted, lowest, if style is :ranges { 1 } else { unit.high })
     }
 
     best = items.min_by(item => -item.saving(left)) else panic("some item has the lowest value")
+    prove best.has(lowest)
     texts.push(best.text())
     left.retain(value => not best.has(value))
   }
@@ -55,12 +58,16 @@ fn spell(unit: Unit, values: [Value], style: Style) -> Text {
 
 // Returns the longest run of wanted values that starts at `first`.
 fn longest_run(wanted: [Bool; 60], first: Value, step: Stride) -> Item {
+  claim result.has(first)
+
   var last = first
   while wanted.get(last + step) == true { last += step }
   Item { first, last, step }
 }
 
 fn ranges_from(wanted: [Bool; 60], first: Value, max_step: Value) -> List<Item> {
+  claim every item in result { item.has(first) }
+
   var items: List<Item> = [Item { first, last: first, step: 1 }]
   for step in 1..=max_step {
     run = longest_run(wanted, first, step)
@@ -75,6 +82,8 @@ fn ranges_from(wanted: [Bool; 60], first: Value, max_step: Value) -> List<Item> 
 // Returns each `*/n` that picks the value, and nothing unwanted. The unit's lowest has to be
 // wanted.
 fn stars_over(unit: Unit, wanted: [Bool; 60], value: Value) -> List<Item> {
+  claim every item in result { item.has(value) }
+
   var items = List<Item>()
   for step in 1..=unit.high - unit.low + 1 {
     run = longest_run(wanted, unit.low, step)

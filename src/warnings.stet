@@ -6,6 +6,8 @@ import ./schedule { Schedule }
 import ./words { listed, month_name, ordinal }
 
 pub fn about(schedule: Schedule, command: Str) -> List<Text> {
+  claim terminates
+
   var found = impossible_dates(schedule) + gaps.uneven_steps(schedule)
   if day_rule(schedule) is some(warning) { found.push(warning) }
   if sixth_field(command) is some(word) {
