@@ -155,9 +155,6 @@ pub fn Clock.parse(text: Str) -> Clock? {
 proof fn Clock.ticks_within_periods(self) {
   claim every instant in first_instant + 1..last_instant {
     @ticks_at(instant) or any at in 1..@periods.size { @periods[at].start == instant }
-  } by {
-    period = @periods[@period_index(instant)]
-    prove period.start == instant or @shows(instant - 1, instant - 1 + period.offset)
   }
 }
 
@@ -274,6 +271,8 @@ pub fn Clock.locate(self, stamp: Timestamp) -> LocalTime {
   }
 
   showing = @periods.filter(period => period.start <= stamp.reading - period.offset < period.end)
+
+  // Two periods that show the time don't overlap, so it means two different instants.
   prove if showing.size >= 2 {
     showing[0].end <= showing[1].start
       and @means(stamp, stamp.reading - showing[0].offset)

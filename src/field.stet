@@ -81,6 +81,7 @@ pub fn Field.parse(unit: Unit, text: Str) -> Field {
     term.mark(unit, edit picks)
   }
 
+  // The first term's first value is picked, so there's at least one.
   prove picks[if unit is :weekday { terms[0].first % 7 } else { terms[0].first }]
   Field { unit, text, terms, picks }
 }
@@ -163,6 +164,7 @@ fn named_value(unit: Unit, text: Str) -> Int? {
     :minute | :hour | :day => return none
   }
 
+  // The two lists of names are compared one name at a time.
   prove names.size == notation.short_names(unit).size
   prove every at in 0..names.size {
     names[at].first_bytes(3) == notation.short_names(unit)[at]

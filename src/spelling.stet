@@ -48,6 +48,8 @@ fn spell(unit: Unit, values: [Value], style: Style) -> Text {
     }
 
     best = items.min_by(item => -item.saving(left)) else panic("some item has the lowest value")
+
+    // So each pass takes at least one value away.
     prove best.has(lowest)
     texts.push(best.text())
     left.retain(value => not best.has(value))
