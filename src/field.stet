@@ -176,7 +176,12 @@ fn named_value(unit: Unit, text: Str) -> Int? {
   unit.low + index
 }
 
-pub fn Field.has(self, value: Int) -> Bool { 0 <= value < 60 and @picks[value] }
+pub fn Field.has(self, value: Int) -> Bool {
+  // The other modules' claims call this, so it needs one of its own.
+  claim result == (0 <= value < 60 and notation.names(@unit, @text, value))
+
+  0 <= value < 60 and @picks[value]
+}
 
 // The values that the field picks, in order. Sunday is 0.
 pub fn Field.values(self) -> List<Value> {
@@ -184,7 +189,10 @@ pub fn Field.values(self) -> List<Value> {
   claim every value in result { @unit.low <= value <= @unit.high and @has(value) }
 
   var values = List<Value>()
-  for value in @unit.low..=@unit.high {
+  for value in @unit.low..@unit.high + 1 {
+    // With the claims on Field, this shows that the list can't end up empty.
+    invariant values.size > 0 or every done in @unit.low..value { not @picks[done] }
+
     if @has(value) { values.push(value) }
   }
 
