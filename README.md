@@ -58,19 +58,45 @@ option or a file. Warnings don't change the exit code.
 So a `*` says more than which values match, and a rewrite won't turn `0-45/15 2` into `*/15 2`.
 
 ## What's proved, and what's tested
-These are proved, given what the fields and the clock changes were read as:
-- When both the day of the month and the weekday are restricted, matching either one is enough.
-- The test for a schedule that never fires always ends, and says so exactly when no minute in the
-  years 0 to 9999 matches.
-- The search for the next run always ends, and finds the earliest run that the table above allows.
-- A job with fixed times runs as soon as the clock first reaches or passes one of them, and never
-  runs at a time that the clock has already passed.
+**Proved,** for every input:
+- *Fields.* An expression is accepted exactly when it has five valid fields, and each picks just the
+  values that its text names. src/notation.stet says what a text names.
+- *The day rule.* When both the day of the month and the weekday are restricted, matching either one
+  is enough.
+- *The clock.* It makes each listed change at its time, and otherwise moves on by a minute each minute.
+  With no changes, it stays at the offset of `--from`, or at UTC.
+- *The start.* If `--from` is accepted, it's read as the date, time and offset that it spells, and the
+  runs start from the one instant that this means. It's only called skipped or repeated if it is.
+- *Clock changes.* A job has fixed times exactly when neither its minute nor its hour begins with `*`.
+  Such a job runs as soon as the clock first reaches or passes one of its times, and never at a time
+  that the clock has already passed. Any other runs just when the clock shows one of its times. Only
+  a jump makes a job run at a time that isn't its own.
+- *The list of runs.* Each is a real run after the start, at the time that the clock then shows.
+  They're in order, with none left out, and there are `-n` of them unless there are no more.
+- *Dead schedules.* The test for one says so exactly when no minute in the years 0 to 9999 matches.
+  That test always ends, as do the search for a run and the making of each row's text.
+- *Bad lines.* Every line is explained in turn, whatever was wrong with those above it, unless output
+  is lost or the program panics. No index, sum or contract in its own code can make it panic.
 
-A rewrite is checked on every call: a shorter spelling is read back, and is used only if it matches
-the original. It's proved that what comes out is no longer than the original's five fields, and runs
-at exactly the same minutes on any clock. How short it gets is only tested, and it isn't always the
-shortest possible.
+**Checked on every call:** a shorter spelling is read back, and is used only if it matches the
+original. It's proved that what comes out is no longer than the original's five fields, runs at
+exactly the same minutes on any clock, and keeps its meaning under Vixie cron's day rule too. Making
+the rewrite has four checks that panic, such as that each spelling can be read. That they never fail
+is only tested. So is how short the rewrite gets, and it isn't always the shortest possible.
 
-The rest is only tested: reading lines, times and changes, telling which jobs have fixed times, the
-English, the warnings, the remarks on clock changes, and putting the report together. The runs are
-compared with a minute-by-minute model of a cron daemon, and with the standard library's cron.
+**Where the proofs stop.** These are only tested:
+- Splitting a crontab's line into its five fields and its command, and the shorthands.
+- Splitting a change's line into its time and its offsets, and that a good list of changes or a
+  well-formed `--from` is accepted.
+- Turning a run into text, the order and labels of the rows, the messages and the exit codes.
+
+The proofs also take the standard library's word for the calendar, and for reading a date or a time
+of day.
+
+**Only tested,** on chosen and on drawn expressions:
+- *The English* is read back by a separate parser, and has to name just the times and dates that fire.
+- *The remarks on runs and the Clock rows* are compared with what a minute-by-minute model of a cron
+  daemon does, on drawn clocks. The runs are compared with it too, and with the standard library's cron.
+- *Impossible dates and uneven steps* are compared with the dates and gaps of the runs that occur.
+
+The other warnings are tested on examples alone.
