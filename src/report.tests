@@ -1,4 +1,3 @@
-import arrays
 import time { Date }
 import ./daemon { Diary }
 import ./drawn { Drawn, Item, Items }
@@ -159,21 +158,16 @@ test "the runs, their remarks and the Clock rows say what a daemon does" (
   expect_rows_of_a_daemon(drawn, changes, after_second, delay)
 }
 
+fn alone(first: Item) -> Items { Items { first, second: none, third: none } }
+
 test "so they do for a start or a time that's at the very edge of a jump" {
   minute = each(
     Item { form: :range_step, a: 0, b: 59, step: 29 },
     Item { form: :star_step, a: 0, b: 0, step: 29 },
   )
   hour = Item { form: :range, a: 0, b: 23, step: 0 }
-  star = Item { ..hour, form: :star }
-  drawn = Drawn {
-    fields: arrays.map([minute, hour, star, star, star], first => Items {
-      first,
-      second: none,
-      third: none,
-    }),
-  }
-
+  star = alone(Item { ..hour, form: :star })
+  drawn = Drawn { fields: [alone(minute), alone(hour), star, star, star] }
   (first, second) = (each(Jump.spring, Jump.fall), each(Jump.spring, Jump.fall))
   for lead in -1..=1 {
     for delay in [-61, -60, -1, 0, 1, 29, 30, 59, 60] {
