@@ -74,9 +74,11 @@ So a `*` says more than which values match, and a rewrite won't turn `0-45/15 2`
 - *The list of runs.* Each is a real run after the start, at the time that the clock then shows.
   They're in order, with none left out, and there are `-n` of them unless there are no more.
 - *Dead schedules.* The test for one says so exactly when no minute in the years 0 to 9999 matches.
-  That test always ends, as do the search for a run and the making of each row's text.
+  That test always ends. So does the search for a run, and the work on the English, the rewrite, the
+  warnings and the remarks.
 - *Bad lines.* Every line is explained in turn, whatever was wrong with those above it, unless output
-  is lost or the program panics. No index, sum or contract in its own code can make it panic.
+  is lost or the program panics. No index, contract or arithmetic in its own code can make it panic,
+  short of a count that outgrows 64 bits.
 
 **Checked on every call:** a shorter spelling is read back, and is used only if it matches the
 original. It's proved that what comes out is no longer than the original's five fields, runs at
