@@ -18,6 +18,16 @@ test "impossible dates are named" {
   expect warned("0 0 29 2 *") == "February has a 29th only in leap years."
 }
 
+test "a star doesn't hide an impossible date" {
+  (fields, warning) = each(
+    ("*/7,30 *", "February has no 30th."),
+    ("*/14,31 4", "April has no 31st."),
+    ("*/10 4", "April has no 31st."),
+  )
+
+  expect about(Schedule.parse("0 0 {fields} *"), "").first() == warning
+}
+
 test "dates that exist, or that nobody asked for, aren't" {
   expect warned(each("0 0 28 * *", "0 0 31 1,3 *", "0 0 29 4 *", "0 0 * 2 *", "0 0 1-31 2 *")) == ""
 }
