@@ -53,12 +53,19 @@ fn dates_run_in(year: Int, days: Str, months: Str) -> Set<(Int, Int)> {
   }))
 }
 
-// The warnings have to name each date that was asked for and gets no run, and no other.
+// The warnings have to name each date that was asked for and gets no run, and no other. A day is
+// asked for if it's written without a star. One that never gets a run has to be named in any case.
 fn expect_missing_dates_named(expression: Str, days: Set<Int>, months: Set<Int>) {
   [_, _, day_field, month_field, _] = expression.words().list() else panic("five")
   in_leap_year = dates_run_in(2028, day_field, month_field)
   in_common_year = dates_run_in(2027, day_field, month_field)
-  asked = Set.of(months.keys().flat_map(month => days.keys().map(day => (month, day))))
+  written = day_field.split(',').filter(item => not item.has('*'))
+  in_january = written.flat_map(item => dates_run_in(2028, item, "1").keys())
+  asked_days = days.keys().filter(day => {
+    in_january.has((1, day)) or not in_leap_year.any(date => date.1 == day)
+  })
+
+  asked = Set.of(months.keys().flat_map(month => asked_days.map(day => (month, day))))
 
   var never_there = List<(Int, Int)>(), seldom_there = List<(Int, Int)>()
   for warning in about(Schedule.parse(expression), "") {
@@ -70,11 +77,11 @@ fn expect_missing_dates_named(expression: Str, days: Set<Int>, months: Set<Int>)
     }
   }
 
-  if day_field.starts_with("*") or days.size == 31 {
+  if days.size == 31 {
     expect never_there + seldom_there == []
   } else {
     expect never_there.sorted() == asked.difference(in_leap_year).keys().sorted()
-    expect seldom_there == in_leap_year.difference(in_common_year).keys()
+    expect seldom_there == asked.intersection(in_leap_year).difference(in_common_year).keys()
   }
 }
 
@@ -89,6 +96,22 @@ test "so they are for any of a month's last days, in any one or two months" {
       for second in first..=12 {
         expression = "0 0 {days.map(day => "{day}").join(",")} {first},{second} *"
         expect_missing_dates_named(expression, Set.of(days), Set.of([first, second]))
+      }
+    }
+  }
+}
+
+test "so they are with a star before or after the day" {
+  months = each("1", "2", "4", "1,2", "2,4", "3,4")
+  for step in 2..=31 {
+    starred = List.filled_by(30 / step + 1, index => 1 + index * step)
+    for day in 28..=31 {
+      for days in ["*/{step},{day}", "{day},*/{step}"] {
+        expect_missing_dates_named(
+          "0 0 {days} {months} *",
+          Set.of(starred + [day]),
+          Set.of(months.split(',').filter_map(month => month.to_int())),
+        )
       }
     }
   }
