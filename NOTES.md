@@ -32,7 +32,8 @@
 - A step in the days is judged on the chosen months alone, as though they followed each other.
 - Each item of a list is judged by itself, so the gaps that a warning gives are that item's own. A
   list gets no warning if it's evenly spaced as a whole, and misses no month.
-- Impossible dates aren't reported for a day field that begins with `*` or has every day.
+- Impossible dates aren't reported for a day field that has every day. A day that only a `*/n` picks
+  is reported just if none of the chosen months has it.
 - Every coming change that skips or repeats one of a job's times is described, however few runs are
   listed.
 - Changes have to be in order, each has to start from the offset that the last one ended with, and no

@@ -26,7 +26,7 @@ fn Unit.highest_written(self) -> Value {
 // One item of a field's list. It picks `first` and each `step` after it, as far as `limit`.
 pub data Term { text: Text, first: Value, limit: Value, step: Step } where first <= limit
 
-spec fn Term.has(self, value: Int) -> Bool {
+pub fn Term.has(self, value: Int) -> Bool {
   @first <= value <= @limit and (value - @first) % @step == 0
 }
 

@@ -37,21 +37,30 @@ fn sixth_field(command: Str) -> Str? {
 const leap_year = 2000
 
 fn impossible_dates(schedule: Schedule) -> List<Text> {
-  // `*/2` and `1-31` ask for whatever days the month has.
-  if schedule.day.begins_with_star() or schedule.day.has_every_value() { return [] }
+  // `*` and `1-31` ask for whatever days the month has.
+  if schedule.day.has_every_value() { return [] }
 
+  last_days = [29, 30, 31].filter(day => asks_for(schedule, day))
   var found = List<Text>()
   for length in [29, 30] {
     months = schedule.month.values().filter(month => time.days_in_month(leap_year, month) == length)
-    days = schedule.day.values().filter(day => day > length)
+    days = last_days.filter(day => day > length)
     if months.is_empty() or days.is_empty() { continue }
     verb = if months.size == 1 { "has" } else { "have" }
     found.push("{listed(months.map(month_name))} {verb} no {listed(days.map(ordinal), "or")}.")
   }
 
-  if schedule.month.has(2) and schedule.day.has(29) {
+  if schedule.month.has(2) and last_days.has(29) {
     found.push("February has a 29th only in leap years.")
   }
 
   found
+}
+
+// A step such as `*/2` is content with the days that each month has. But the English names all of
+// its days, so one that's in none of the chosen months has to be pointed out too.
+fn asks_for(schedule: Schedule, day: Int) -> Bool {
+  is_written_out = schedule.day.terms.any(term => not term.text.starts_with("*") and term.has(day))
+  is_in_no_month = schedule.month.values().all(month => day > time.days_in_month(leap_year, month))
+  is_written_out or (schedule.day.has(day) and is_in_no_month)
 }

@@ -35,7 +35,7 @@ test "dates that exist, or that nobody asked for, aren't" {
 test "the either-day rule is pointed out, along with where Vixie cron differs" {
   expect warned("0 0 13 * fri") == either_day
   expect warned("0 0 */2 4 fri")
-    == "Either day field is enough here, but Vixie cron and cronie need both if one begins with *."
+    == "April has no 31st. Either day field is enough here, but Vixie cron and cronie need both if one begins with *."
 }
 
 test "a sixth field is pointed out" {
