@@ -38,6 +38,15 @@ test "even steps and deliberate pauses aren't" {
   expect warned(each("0-30/10 9-17/2 1-7/2 * *", "*/40,20 * * * *", "0 0 */2 4-4 *")) == ""
 }
 
+test "a gap that the job never has isn't reported" {
+  expect warned(each("*/45 9 * * *", "0 */5 * * mon", "0 0 */2 1 *", "0 0 */2 * 0-6")) == ""
+}
+
+test "a gap that the rest of the line may fill is said to be the step's own" {
+  expect warned("*/45,50 * * * *").starts_with("\"*/45\" by itself leaves uneven gaps")
+  expect warned("0 0 */10 * mon").starts_with("\"*/10\" by itself leaves uneven gaps")
+}
+
 test "a step over the whole hour or day is uneven just when it doesn't divide it" {
   for step in 1..=100 {
     expect warned("*/{step} * * * *").is_empty() == (60 % step == 0)
