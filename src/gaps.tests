@@ -1,5 +1,8 @@
 import ./calendar { Reading, minutes_per_day }
+import ./drawn { Drawn }
 import ./examples { new_year, runs_between }
+import ./listener { values_in }
+import ./search { first_match }
 
 fn warned(expression: Str) -> Text { uneven_steps(Schedule.parse(expression)).join(" ") }
 
@@ -100,16 +103,20 @@ fn Trial.cycle_of(self, reading: Reading, counts_from_sunday: Bool) -> Int {
 }
 
 // The gaps between real runs: those inside one cycle, and those from one cycle to a later one.
-type Gaps { inside: Set<Int>, across: Set<Int> }
+// `into_next` has those of the latter that don't pass over a month.
+type Gaps { inside: Set<Int>, across: Set<Int>, into_next: Set<Int> }
 
 fn Trial.real_gaps(self, field: Str, counts_from_sunday: Bool = true) -> Gaps {
   runs = runs_between(@expression(field), start, @end)
-  var gaps = Gaps { inside: Set(), across: Set() }
+  var gaps = Gaps { inside: Set(), across: Set(), into_next: Set() }
   for at in 1..runs.size {
     (before, now) = (runs[at - 1], runs[at])
     is_inside = @cycle_of(before, counts_from_sunday) == @cycle_of(now, counts_from_sunday)
     edit kind = if is_inside { gaps.inside } else { gaps.across }
-    kind.add(@slots[now] - @slots[before])
+    gap = @slots[now] - @slots[before]
+    kind.add(gap)
+    passes_a_month = @unit is :day and @cycle_of(now, true) > @cycle_of(before, true) + 1
+    if not is_inside and not passes_a_month { gaps.into_next.add(gap) }
   }
 
   gaps
@@ -125,9 +132,9 @@ data Stepped { first: Int, limit: Int, step: Int }
 fn Stepped.text(self) -> Text { "{@first}-{@limit}/{@step}" }
 
 // What has to be said of one item, going only by the runs that it has.
-fn Trial.true_warning(self, item: Stepped) -> Text? {
+fn Trial.true_warning(self, item: Stepped, is_in_list: Bool) -> Text? {
   (text, step) = (item.text(), item.step)
-  Gaps { inside, across } = @real_gaps(text, item.first == 0)
+  Gaps { inside, across, into_next } = @real_gaps(text, item.first == 0)
   (noun, cycle) = [
     ("minute", "hour"),
     ("hour", "day"),
@@ -142,9 +149,10 @@ fn Trial.true_warning(self, item: Stepped) -> Text? {
   }
 
   expect inside == Set.of([step])
-  if across.all(gap => gap >= 2 * step) { return none }
-  sizes = listed(across.keys().sorted().map(gap => "{gap}"), "or")
-  "\"{text}\" leaves uneven gaps: {step} {noun}s, but {sizes} where it starts again in the next {cycle}."
+  if into_next.all(gap => gap == step) or into_next.all(gap => gap >= 2 * step) { return none }
+  sizes = listed(into_next.keys().sorted().map(gap => "{gap}"), "or")
+  leaves = if is_in_list { "by itself leaves" } else { "leaves" }
+  "\"{text}\" {leaves} uneven gaps: {step} {noun}s, but {sizes} where it starts again in the next {cycle}."
 }
 
 fn Trial.expect_true_warnings(self, items: [Stepped]) {
@@ -152,7 +160,12 @@ fn Trial.expect_true_warnings(self, items: [Stepped]) {
   gaps = @real_gaps(field)
   is_even_list =
     items.size > 1 and gaps.inside.union(gaps.across).size <= 1 and not @misses_a_month(field)
-  expected = if is_even_list { [] } else { items.filter_map(item => @true_warning(item)) }
+  expected = if is_even_list {
+    []
+  } else {
+    items.filter_map(item => @true_warning(item, items.size > 1))
+  }
+
   expression = @expression(field)
   expect (expression, uneven_steps(Schedule.parse(expression))) == (expression, expected)
 }
@@ -194,4 +207,66 @@ test "so is any list of steps, in any field" (unit: Unit, choices: Choices, mont
 
   month_field = if months.is_empty() { "*" } else { months.map(month => "{month}").join(",") }
   Trial(unit, month_field).expect_true_warnings(items)
+}
+
+// Whether two of the minutes, hours, days or months in which the whole job runs are this far apart,
+// with no run between them. In 28 years, each date falls on every weekday.
+fn has_gap(expression: Str, nouns: Str, gap: Int) -> Bool {
+  schedule = Schedule.parse(expression)
+  minutes = match nouns {
+    "minutes" => 1
+    "hours" => 60
+    else => minutes_per_day
+  }
+
+  var from: Int = start, previous: Int? = none
+  while first_match(schedule, from, new_year(2027 + 29)) is some(run) {
+    date = calendar.date_of(run)
+    slot: Int = if nouns == "months" { date.year * 12 + date.month } else { run / minutes }
+    if previous == slot - gap { return true }
+    previous = slot
+    from = (run / minutes + 1) * minutes
+  }
+
+  false
+}
+
+fn expect_real_gaps(expression: Str) {
+  for warning in uneven_steps(Schedule.parse(expression)) {
+    (_, some(sizes)) =
+      warning.cut_text(" where ").0.cut_text("\" leaves uneven gaps: ") else continue
+    (usual, some(odd)) = sizes.cut_text(", but ") else panic("it has no odd gap")
+    (step, some(nouns)) = usual.cut(' ') else panic("it has no unit")
+    for gap in values_in(:number, "{step}, {odd}") {
+      if not has_gap(expression, nouns, gap) { panic("{expression} has no gap of {gap} {nouns}") }
+    }
+  }
+}
+
+test "each gap that a warning gives occurs in the whole job" (
+  drawn: Drawn,
+  is_open: [Bool; 5],
+  is_list: [Bool; 5],
+) {
+  var fields = List<Text>()
+  for at, field in drawn.expression().words().list() {
+    fields.push(if is_open[at] { "*" } else if is_list[at] { field } else { field.cut(',').0 })
+  }
+
+  expect_real_gaps(fields.join(" "))
+}
+
+// Silence would pass the test above.
+test "a step is reported just when the job has its odd gap, at the end of any day, week or month" {
+  day = each("*", "1", "30", "31", "1,28", "1,29", "1,31", "29,30", "*/2", "*/10")
+  for month in ["*", "2", "2,3", "4,5", "1,3", "1,12", "*/5"] {
+    for weekday in ["*", "mon", "sat,sun", "1-5/2"] {
+      dates = "{day} {month} {weekday}"
+      expect_real_gaps("0 0 {dates}")
+      for (times, nouns) in [("*/7 0,23", "minutes"), ("*/7 8,9", "minutes"), ("0 */5", "hours")] {
+        job = "{times} {dates}"
+        expect (job, warned(job).contains("{nouns}, but 4 ")) == (job, has_gap(job, nouns, 4))
+      }
+    }
+  }
 }
