@@ -8,6 +8,9 @@
 - **What does a job do when the clock changes?** SPEC.md doesn't say, so this follows Vixie cron's
   rule, which README.md gives. It differs in two ways: a jump of three hours or more is treated like
   any other, and several times that one jump skips are made up by a single run.
+- **Is a pause an uneven gap?** A range that pauses for two steps or more, such as `9-17/2`, is taken
+  to be meant, and gets no warning. That also passes `5/5` in the minutes, which waits 10 minutes at
+  the turn of the hour and may be a slip. Warning of every such step would catch `9/2` in the hours.
 
 ## Rules that must always hold
 1. When both the day of the month and the weekday are restricted, matching either one is enough.
@@ -27,11 +30,13 @@
 - A rewrite keeps the original's spelling unless another is shorter, and keeps impossible dates.
 - A shorthand is rewritten as five fields. `@reboot` is described, and has no runs.
 - `CRON_TZ` isn't applied, and gets a warning. So does a command that looks like a sixth field.
-- A step is judged within its own field, so `*/45` is uneven whatever the hours are. A range that
-  pauses for two steps or more, such as `9-17/2`, isn't called uneven.
-- A step in the days is judged on the chosen months alone, as though they followed each other.
-- Each item of a list is judged by itself, so the gaps that a warning gives are that item's own. A
-  list gets no warning if it's evenly spaced as a whole, and misses no month.
+- A step's odd gap counts only where the job carries on into the next hour, day or month. So
+  `*/45 9-10` is uneven, and `*/45 9` isn't. A step that picks just one value is reported in any case,
+  unless it fits exactly, as `*/60` does.
+- Each item of a list is judged by itself. A warning says "by itself" where other items, the other
+  day field or a month that's too short may give the whole job other gaps.
+- A list gets no warning of its steps if it's evenly spaced as a whole, and misses no month. Nor does
+  a day field, if the other one makes the job run every day.
 - Impossible dates aren't reported for a day field that has every day. A day that only a `*/n` picks
   is reported just if none of the chosen months has it.
 - Every coming change that skips or repeats one of a job's times is described, however few runs are

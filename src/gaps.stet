@@ -2,41 +2,101 @@
 import time
 import ./field { Field, Term, Unit }
 import ./schedule { Schedule }
+import ./search
 import ./words { listed }
 
 // How many values a field goes through before it starts again.
 type Length = Int where 7 <= it <= 60
 
-pub fn uneven_steps(schedule: Schedule) -> List<Text> {
-  cycles: [(Field, List<Length>); 5] = [
-    (schedule.minute, [60]),
-    (schedule.hour, [24]),
-    (schedule.day, month_lengths(schedule.month)),
-    (schedule.month, [12]),
-    (schedule.weekday, [7]),
-  ]
+const common_year = 2001
+const leap_year = 2000
 
-  var found = List<Text>()
-  for (field, lengths) in cycles {
-    // Another item may fill the gap, as in `*/40,20`.
-    if field.terms.size > 1 and is_evenly_spaced(field, lengths) { continue }
-    found += field.terms.filter_map(term => warning(field.unit, term, lengths))
-  }
-
-  found
+// The hours, days, weeks, months or years that a field is counted in, and that the job runs in.
+type Cycles {
+  lengths: List<Length>,
+  // The lengths of those that lead straight into another. After the rest, the job pauses anyway.
+  continued: List<Length>,
 }
 
-fn month_lengths(months: Field) -> List<Length> {
+pub fn uneven_steps(schedule: Schedule) -> List<Text> {
+  [schedule.minute, schedule.hour, schedule.day, schedule.month, schedule.weekday].flat_map(
+    field => uneven_steps_in(schedule, field)
+  )
+}
+
+fn uneven_steps_in(schedule: Schedule, field: Field) -> List<Text> {
+  if field.terms.all(term => term.step == 1) { return [] }
+  cycles = cycles_of(schedule, field.unit)
+
+  // Another item may fill the gap, as in `*/40,20`, and so may the other day field.
+  if field.terms.size > 1 and is_evenly_spaced(field, cycles.lengths) { return [] }
+  shares_days = field.unit is :day | :weekday and schedule.either_day_is_enough()
+  if shares_days and (schedule.day.has_every_value() or schedule.weekday.has_every_value()) {
+    return []
+  }
+
+  job_may_differ =
+    field.terms.size > 1 or shares_days or (field.unit is :month and misses_a_month(schedule))
+  field.terms.filter_map(term => warning(field.unit, term, cycles, job_may_differ))
+}
+
+fn cycles_of(schedule: Schedule, unit: Unit) -> Cycles {
+  match unit {
+    :minute => equal_cycles(60, runs_two_hours_in_a_row(schedule))
+    :hour => equal_cycles(24, runs_two_days_in_a_row(schedule))
+    :day => month_cycles(schedule.month)
+    :month => equal_cycles(12, is_continued: true)
+    :weekday => equal_cycles(7, is_continued: true)
+  }
+}
+
+fn equal_cycles(length: Length, is_continued: Bool) -> Cycles {
+  Cycles { lengths: [length], continued: if is_continued { [length] } else { [] } }
+}
+
+fn month_cycles(months: Field) -> Cycles {
   require months.unit is :month
 
-  var lengths = List<Length>()
-  for common_or_leap_year in [2001, 2000] {
+  var cycles = Cycles { lengths: [], continued: [] }
+  for year in [common_year, leap_year] {
     for month in months.values() {
-      lengths.push_unique(time.days_in_month(common_or_leap_year, month))
+      length = time.days_in_month(year, month)
+      cycles.lengths.push_unique(length)
+      if months.has(month % 12 + 1) { cycles.continued.push_unique(length) }
     }
   }
 
-  lengths
+  cycles
+}
+
+fn runs_two_hours_in_a_row(schedule: Schedule) -> Bool {
+  hours = schedule.hour
+  if hours.values().any(hour => hours.has(hour + 1)) { return search.can_fire(schedule) }
+  hours.has(23) and hours.has(0) and runs_two_days_in_a_row(schedule)
+}
+
+fn runs_two_days_in_a_row(schedule: Schedule) -> Bool {
+  months = month_cycles(schedule.month)
+  for next_day in 2..=31 {
+    exists = months.lengths.any(length => next_day <= length)
+    if exists and runs_on_both(schedule, next_day - 1, next_day) { return true }
+  }
+
+  months.continued.any(last_day => runs_on_both(schedule, last_day, 1))
+}
+
+// Sooner or later, each date falls on every weekday.
+fn runs_on_both(schedule: Schedule, day: Int, next_day: Int) -> Bool {
+  [0, 1, 2, 3, 4, 5, 6].any(weekday => {
+    schedule.matches_day(day, weekday) and schedule.matches_day(next_day, (weekday + 1) % 7)
+  })
+}
+
+// Whether a chosen month can be too short to have any of the job's days.
+fn misses_a_month(schedule: Schedule) -> Bool {
+  first_day = schedule.day.values()[0]
+  not schedule.either_day_is_enough()
+    and month_cycles(schedule.month).lengths.any(length => length < first_day)
 }
 
 // The gaps have to be the same in cycles of every length.
@@ -61,25 +121,26 @@ fn spread(unit: Unit, term: Term, length: Length) -> Int? {
   if reach < 0 { none } else { reach - reach % term.step }
 }
 
-fn warning(unit: Unit, term: Term, lengths: [Length]) -> Text? {
-  if term.step == 1 { return none }
-
-  // These go from the term's last value in one cycle to its first in the next.
-  var gaps = lengths.filter_map(length => length - try spread(unit, term, length)).sorted()
-  if gaps.is_empty() { return none }
-  is_in_every_cycle = gaps.size == lengths.size
-  if is_in_every_cycle and gaps.all(gap => gap == term.step) { return none }
+// `job_may_differ` says that the rest of the line may add to the term's runs, or take some away.
+fn warning(unit: Unit, term: Term, cycles: Cycles, job_may_differ: Bool) -> Text? {
+  spreads = cycles.lengths.filter_map(length => spread(unit, term, length))
+  if term.step == 1 or spreads.is_empty() { return none }
 
   (noun, cycle) = nouns(unit)
-  if lengths.all(length => spread(unit, term, length) is none | some(0)) {
+  if spreads.all(distance => distance == 0) and cycles.lengths.any(length => length != term.step) {
     return "\"{term.text}\" doesn't mean every {term.step} {noun}s: it picks just one {noun} in each {cycle}."
   }
 
+  // These go from the term's last value in one cycle to its first in the next.
+  var gaps = cycles.continued.filter_map(length => length - try spread(unit, term, length)).sorted()
+  if gaps.all(gap => gap == term.step) { return none }
+
   // A range with room for a whole step outside it, such as `9-17/2`, is meant to pause.
-  if gaps.all(gap => gap >= 2 * term.step) { return none }
+  if gaps.all(gap => gap / 2 >= term.step) { return none }
   gaps.dedup()
   sizes = listed(gaps.map(gap => "{gap}"), "or")
-  "\"{term.text}\" leaves uneven gaps: {term.step} {noun}s, but {sizes} where it starts again in the next {cycle}."
+  leaves = if job_may_differ { "by itself leaves" } else { "leaves" }
+  "\"{term.text}\" {leaves} uneven gaps: {term.step} {noun}s, but {sizes} where it starts again in the next {cycle}."
 }
 
 // What a step counts, and what it starts again with.

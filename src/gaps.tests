@@ -10,7 +10,6 @@ test "an uneven step is reported with its odd gap" {
   (expression, step, gaps, cycle) = each(
     ("*/7 * * * *", "*/7", "7 minutes, but 4", "hour"),
     ("10-59/7 * * * *", "10-59/7", "7 minutes, but 11", "hour"),
-    ("3,*/45 * * * *", "*/45", "45 minutes, but 15", "hour"),
     ("0 */5 * * *", "*/5", "5 hours, but 4", "day"),
     ("0 0 */2 * *", "*/2", "2 days, but 1 or 2", "month"),
     ("0 0 */10 * *", "*/10", "10 days, but 1, 8, 9 or 10", "month"),
@@ -46,6 +45,8 @@ test "a gap that the job never has isn't reported" {
 }
 
 test "a gap that the rest of the line may fill is said to be the step's own" {
+  expect warned("3,*/45 * * * *")
+    == "\"*/45\" by itself leaves uneven gaps: 45 minutes, but 15 where it starts again in the next hour."
   expect warned("*/45,50 * * * *").starts_with("\"*/45\" by itself leaves uneven gaps")
   expect warned("0 0 */10 * mon").starts_with("\"*/10\" by itself leaves uneven gaps")
 }

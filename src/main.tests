@@ -59,15 +59,15 @@ test "a bad line doesn't stop the others" with scenarios {
 
 test "each kind of warning is printed" with scenarios {
   with_tool(() => {
-    expect output_for("CRON_TZ=Asia/Tokyo\n*/45 9 31 4 fri * remind") == """
+    expect output_for("CRON_TZ=Asia/Tokyo\n*/45 9,10 31 4 fri * remind") == """
       Runs after Wed 2027-01-06 12:00 +00:00
 
       Line 1: CRON_TZ=Asia/Tokyo
         Warning  This time zone isn't applied to the runs listed below.
 
-      Line 2: */45 9 31 4 fri * remind
-        Means    At 09:00 and 09:45, on the 31st of April, and also every Friday in April.
-        Compact  */45 9 31 4 5
+      Line 2: */45 9,10 31 4 fri * remind
+        Means    At 09:00, 09:45, 10:00 and 10:45, on the 31st of April, and also every Friday in April.
+        Compact  */45 9,10 31 4 5
         Warning  April has no 31st.
         Warning  "*/45" leaves uneven gaps: 45 minutes, but 15 where it starts again in the next hour.
         Warning  The day of the month and the weekday are both restricted, so either one is enough.
