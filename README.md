@@ -61,10 +61,13 @@ So a `*` says more than which values match, and a rewrite won't turn `0-45/15 2`
 **Proved,** for every input:
 - *Fields.* An expression is accepted exactly when it has five valid fields, and each picks just the
   values that its text names. src/notation.stet says what a text names.
+- *Lines.* The whole input is read, and no line that begins with a digit, `*` or `@` is passed over as
+  a comment or a setting.
 - *The day rule.* When both the day of the month and the weekday are restricted, matching either one
   is enough.
-- *The clock.* It makes each listed change at its time, and otherwise moves on by a minute each minute.
-  With no changes, it stays at the offset of `--from`, or at UTC.
+- *The clock.* It makes each change that was read at its time, and otherwise moves on by a minute each
+  minute. No line of the list is passed over if its first character is a digit. With no changes, the
+  clock stays at the offset of `--from`, or at UTC.
 - *The start.* If `--from` is accepted, it's read as the date, time and offset that it spells, and the
   runs start from the one instant that this means. It's only called skipped or repeated if it is.
 - *Clock changes.* A job has fixed times exactly when neither its minute nor its hour begins with `*`.
@@ -82,15 +85,17 @@ So a `*` says more than which values match, and a rewrite won't turn `0-45/15 2`
 
 **Checked on every call:** a shorter spelling is read back, and is used only if it matches the
 original. It's proved that what comes out is no longer than the original's five fields, runs at
-exactly the same minutes on any clock, and keeps its meaning under Vixie cron's day rule too. Making
-the rewrite has four checks that panic, such as that each spelling can be read. That they never fail
-is only tested. So is how short the rewrite gets, and it isn't always the shortest possible.
+exactly the same minutes on any clock, and keeps its meaning under Vixie cron's day rule too. The
+rewrite that's sent to be printed under a job is proved to run just when that job does. Making the
+rewrite has four checks that panic, such as that each spelling can be read. That they never fail is
+only tested. So is how short the rewrite gets, and it isn't always the shortest possible.
 
 **Where the proofs stop.** These are only tested:
 - Splitting a crontab's line into its five fields and its command, and the shorthands.
+- That comments and settings are passed over, and that an indented change isn't.
 - Splitting a change's line into its time and its offsets, and that a good list of changes or a
   well-formed `--from` is accepted.
-- Turning a run into text, the order and labels of the rows, the messages and the exit codes.
+- Turning a run or a rewrite into a row, the order of the rows, the messages and the exit codes.
 
 The proofs also take the standard library's word for the calendar, and for reading a date or a time
 of day.

@@ -164,7 +164,12 @@ spec fn Period.begins_with(self, change: Change) -> Bool {
 
 fn without_comment(line: Str) -> Str { line.cut('#').0 }
 
-pub fn is_empty_line(line: Str) -> Bool { without_comment(line).is_blank() }
+pub fn is_empty_line(line: Str) -> Bool {
+  // The claims on a clock pass over empty lines, so one that begins with a date can't be empty.
+  claim if line.bytes.first() is some('0'..='9') { not result }
+
+  without_comment(line).is_blank()
+}
 
 pub fn parse_change(line: Str) -> Change? {
   (when, target) = without_comment(line).words().list().join(" ").cut_text(" to ")

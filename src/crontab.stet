@@ -22,6 +22,11 @@ table shorthand(word: Str) -> Str? {
 }
 
 pub fn Line.parse(line: Str) -> Line {
+  // No job is mistaken for a comment or a setting, whatever its command holds.
+  spec first = line.trim().bytes.first()
+  claim if first is some('0'..='9' | '*') { result is :job(_) }
+  claim if first == '@' { result is :job(_) | :at_startup | :unknown_shorthand(_) }
+
   text = line.trim()
   if text.is_empty() or text.starts_with("#") { return :ignored }
   if setting_name(text) is some(name) {

@@ -69,6 +69,12 @@ fn prepare_report(options: Options) -> Report {
 }
 
 fn read_crontab(file: cli.FileOrDash?) -> Text {
+  // It's the whole of the input that was named.
+  claim before io.reader_or_stdin(path) { path == file?.path() }
+  claim if succeeds {
+    any io.Reader.read_all returned contents { result == contents.utf8_lossy() }
+  }
+
   io.reader_or_stdin(file?.path()).read_all().utf8_lossy()
 }
 

@@ -52,6 +52,14 @@ fn Report.explain_job(self, job: Job, add: fn([u8]) fails io.Error) -> Bool {
   // A job is only refused if it can't be read.
   claim if succeeds { result == (Schedule.parse(job.expression) succeeds) }
 
+  // The rewrite that's printed is this job's own.
+  claim if succeeds and result { print_rewrite returned _ }
+  claim before print_rewrite(text, _) {
+    Schedule.parse(job.expression) returns original
+      and Schedule.parse(text) returns printed
+      and compact.run_alike(printed, original)
+  }
+
   // Each run that's printed really happens after the start, and has the time that the clock shows.
   claim before print_run(run: run) {
     Schedule.parse(job.expression) returns schedule
@@ -82,7 +90,7 @@ fn Report.explain_job(self, job: Job, add: fn([u8]) fails io.Error) -> Bool {
 
   add(row("Means", english.describe(schedule)))
   rewritten = compact.rewrite(job.expression) catch _ { panic("it was parsed above") }
-  add(row("Compact", rewritten))
+  print_rewrite(rewritten, add)
   for warning in warnings.about(schedule, job.command) { add(row("Warning", warning)) }
   if search.can_fire(schedule) {
     @list_runs(schedule, add)
@@ -122,6 +130,8 @@ fn Report.list_runs(self, schedule: Schedule, add: fn([u8]) fails io.Error) {
     print_run(label, latest, jumps.remark(schedule, @clock, latest), add)
   }
 }
+
+fn print_rewrite(text: Str, add: fn([u8]) fails io.Error) { add(row("Compact", text)) }
 
 fn print_run(label: Str, run: LocalTime, remark: Text?, add: fn([u8]) fails io.Error) {
   add(row(label, dated(run) + (remark.map(text => "  ({text})") else "")))
