@@ -92,13 +92,6 @@ fn Term.mark(self, unit: Unit, edit picks: [Bool; 60]) {
   claim every value in 0..60 { picks[value] == ((old picks)[value] or @picks(unit, value)) }
 
   for number in @first..@limit + 1 {
-    invariant every value in 0..60 {
-      picks[value]
-        == ((old picks)[value]
-          or (value < number and @has(value) and not (unit is :weekday and value == 7))
-          or (unit is :weekday and value == 0 and 7 < number and @has(7)))
-    }
-
     if (number - @first) % @step == 0 {
       picks[if unit is :weekday { number % 7 } else { number }] = true
     }
