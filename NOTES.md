@@ -11,6 +11,9 @@
 - **Is a pause an uneven gap?** A range that pauses for two steps or more, such as `9-17/2`, is taken
   to be meant, and gets no warning. That also passes `5/5` in the minutes, which waits 10 minutes at
   the turn of the hour and may be a slip. Warning of every such step would catch `9/2` in the hours.
+- **Which settings should be read?** Here a name has only letters, digits and `_`. Vixie cron also
+  takes `MY-VAR=1` and quoted names, which are reported as mistakes here. As in cron,
+  `TZ=UTC 0 0 * * * job` is a setting and isn't explained, though some schedulers run it as a job.
 
 ## Rules that must always hold
 1. When both the day of the month and the weekday are restricted, matching either one is enough.
