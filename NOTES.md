@@ -1,19 +1,9 @@
 # Notes
 
 ## Open questions
-- **Is `*/2` a restricted day?** SPEC.md says that either day field is enough when both are
-  restricted. `*/2` does restrict, so here `0 0 */2 * mon` runs on odd days and also on Mondays.
-  Vixie cron and cronie require both whenever one begins with `*`. Such a line gets a warning, and
-  its rewrite keeps its meaning under both readings.
-- **What does a job do when the clock changes?** SPEC.md doesn't say, so this follows Vixie cron's
-  rule, which README.md gives. It differs in two ways: a jump of three hours or more is treated like
-  any other, and several times that one jump skips are made up by a single run.
 - **Is a pause an uneven gap?** A range that pauses for two steps or more, such as `9-17/2`, is taken
   to be meant, and gets no warning. That also passes `5/5` in the minutes, which waits 10 minutes at
   the turn of the hour and may be a slip. Warning of every such step would catch `9/2` in the hours.
-- **Which settings should be read?** Here a name has only letters, digits and `_`. Vixie cron also
-  takes `MY-VAR=1` and quoted names, which are reported as mistakes here. As in cron,
-  `TZ=UTC 0 0 * * * job` is a setting and isn't explained, though some schedulers run it as a job.
 
 ## Rules that must always hold
 1. When both the day of the month and the weekday are restricted, matching either one is enough.
@@ -27,11 +17,16 @@
 ## Other rules that a user would notice
 - A day field is unrestricted only if it begins with `*` and leaves nothing out, so `0 0 1-31 * mon`
   runs every day.
+- So `*/2` is a restricted day, and `0 0 */2 * mon` runs on odd days and also on Mondays. Vixie cron
+  and cronie require both whenever one begins with `*`. Such a line gets a warning, and its rewrite
+  keeps its meaning under both readings.
 - Sunday is 0 or 7, and may end a range, as in `fri-sun`. Any other backward range is a mistake, as
   are `?`, `L`, `W` and `#` in a field.
 - `5/15` means from 5 to the end of the field. A rewrite never introduces that form.
 - A rewrite keeps the original's spelling unless another is shorter, and keeps impossible dates.
 - A shorthand is rewritten as five fields. `@reboot` is described, and has no runs.
+- A setting's name has only letters, digits and `_`, and doesn't begin with a digit. So `MY-VAR=1`
+  and quoted names are mistakes, though Vixie cron takes them.
 - `CRON_TZ` isn't applied, and gets a warning. So does a command that looks like a sixth field.
 - A step's odd gap counts only where the job carries on into the next hour, day or month. So
   `*/45 9-10` is uneven, and `*/45 9` isn't. A step that picks just one value is reported in any case,
@@ -42,6 +37,8 @@
   a day field, if the other one makes the job run every day.
 - Impossible dates aren't reported for a day field that has every day. A day that only a `*/n` picks
   is reported just if none of the chosen months has it.
+- A job acts at a clock change as README.md says. Unlike in Vixie cron, a jump of three hours or more
+  is treated like any other, and several times that one jump skips are made up by a single run.
 - Every coming change that skips or repeats one of a job's times is described, however few runs are
   listed.
 - Changes have to be in order, each has to start from the offset that the last one ended with, and no
