@@ -16,6 +16,12 @@ fn output_for(lines: [u8], options: Str = "--from 2027-01-06T12:00 -n 1") -> Tex
   run_command(options, input: lines).stdout
 }
 
+fn expect_result(input: Str, expected: CommandResult) {
+  with_tool(() => {
+    expect run_command("--from '2027-01-06 12:00' -n 1", input: input) == expected
+  })
+}
+
 test "explains a file, across a clock change" with scenarios {
   with_tool(() => {
     stdout = """
@@ -124,4 +130,106 @@ test "a bad start or list of changes stops the command" with scenarios {
     expect run_command(arguments)
       == CommandResult { exit_code: 2, stderr: "cron-explain: {message}\n" }
   })
+}
+
+test "a step with no end is warned of, alone or in a list" with scenarios {
+  input = """
+    5/5 * * * * poll
+    15/15,20 * * * * sync
+    """
+
+  stdout = """
+    Runs after Wed 2027-01-06 12:00 +00:00
+
+    Line 1: 5/5 * * * * poll
+      Means    At minutes 5, 10, 15, ..., 55 of every hour, every day.
+      Compact  5/5 * * * *
+      Warning  "5/5" leaves uneven gaps: 5 minutes, but 10 where it starts again in the next hour.
+      Runs     Wed 2027-01-06 12:05 +00:00
+
+    Line 2: 15/15,20 * * * * sync
+      Means    At minutes 15, 20, 30 and 45 of every hour, every day.
+      Compact  15/15,20 * * * *
+      Warning  "15/15" by itself leaves uneven gaps: 15 minutes, but 30 where it starts again in the next hour.
+      Runs     Wed 2027-01-06 12:15 +00:00
+
+    """
+
+  expect_result(input, CommandResult { stdout })
+}
+
+test "so it is in the hours, the days and the months" with scenarios {
+  input = """
+    0 9/2 * * * a
+    0 0 15/5 * * b
+    0 0 1 6/2 * c
+    """
+
+  stdout = """
+    Runs after Wed 2027-01-06 12:00 +00:00
+
+    Line 1: 0 9/2 * * * a
+      Means    Every 2 hours from 09:00 to 23:00, every day.
+      Compact  0 9/2 * * *
+      Warning  "9/2" leaves uneven gaps: 2 hours, but 10 where it starts again in the next day.
+      Runs     Wed 2027-01-06 13:00 +00:00
+
+    Line 2: 0 0 15/5 * * b
+      Means    At 00:00, on the 15th, 20th, 25th and 30th of every month.
+      Compact  0 0 15/5 * *
+      Warning  February has no 30th.
+      Warning  "15/5" leaves uneven gaps: 5 days, but 15, 16, 18 or 19 where it starts again in the next month.
+      Runs     Fri 2027-01-15 00:00 +00:00
+
+    Line 3: 0 0 1 6/2 * c
+      Means    At 00:00, on the 1st of June, August, October and December.
+      Compact  0 0 1 6/2 *
+      Warning  "6/2" leaves uneven gaps: 2 months, but 6 where it starts again in the next year.
+      Runs     Tue 2027-06-01 00:00 +00:00
+
+    """
+
+  expect_result(input, CommandResult { stdout })
+}
+
+test "a written end, a job that stops and even gaps get no such warning" with scenarios {
+  input = """
+    5-59/5 * * * * a
+    0 9-23/2 * * * b
+    15/15 9 * * * c
+    0,5/5 * * * * d
+    7/15 * * * * e
+    """
+
+  stdout = """
+    Runs after Wed 2027-01-06 12:00 +00:00
+
+    Line 1: 5-59/5 * * * * a
+      Means    At minutes 5, 10, 15, ..., 55 of every hour, every day.
+      Compact  5-59/5 * * * *
+      Runs     Wed 2027-01-06 12:05 +00:00
+
+    Line 2: 0 9-23/2 * * * b
+      Means    Every 2 hours from 09:00 to 23:00, every day.
+      Compact  0 9-23/2 * * *
+      Runs     Wed 2027-01-06 13:00 +00:00
+
+    Line 3: 15/15 9 * * * c
+      Means    At 09:15, 09:30 and 09:45, every day.
+      Compact  15/15 9 * * *
+      Runs     Thu 2027-01-07 09:15 +00:00
+
+    Line 4: 0,5/5 * * * * d
+      Means    Every 5 minutes, every day.
+      Compact  */5 * * * *
+      Runs     Wed 2027-01-06 12:05 +00:00
+
+    Line 5: 7/15 * * * * e
+      Means    At minutes 7, 22, 37 and 52 of every hour, every day.
+      Compact  7/15 * * * *
+      Runs     Wed 2027-01-06 12:07 +00:00
+
+    """
+
+  expect_result(input, CommandResult { stdout })
 }
