@@ -1,7 +1,7 @@
 // A generated expression, which knows what it picks without the program's parser.
 import time
 
-pub type Form = star | star_step | single | range | range_step
+pub type Form = star | star_step | single | range | range_step | open_step
 pub data Item { form: Form, a: u8, b: u8, step: u8 }
 pub data Items { first: Item, second: Item?, third: Item? }
 pub data Drawn { fields: [Items; 5] }
@@ -18,6 +18,7 @@ fn Item.written(self, low: Int, high: Int) -> (Text, Int, Int, Int) {
     :single => ("{a}", a, a, 1)
     :range => ("{first}-{limit}", first, limit, 1)
     :range_step => ("{first}-{limit}/{step}", first, limit, step)
+    :open_step => ("{a}/{step}", a, high, step)
   }
 }
 

@@ -128,9 +128,11 @@ fn Trial.misses_a_month(self, field: Str) -> Bool {
   @unit is :day and @slots.any((slot, _) => not with_runs.has(@cycle_of(slot, true)))
 }
 
-data Stepped { first: Int, limit: Int, step: Int }
+data Stepped { first: Int, written_end: Int?, step: Int }
 
-fn Stepped.text(self) -> Text { "{@first}-{@limit}/{@step}" }
+fn Stepped.text(self) -> Text {
+  if @written_end is some(end) { "{@first}-{end}/{@step}" } else { "{@first}/{@step}" }
+}
 
 // What has to be said of one item, going only by the runs that it has.
 fn Trial.true_warning(self, item: Stepped, is_in_list: Bool) -> Text? {
@@ -150,7 +152,8 @@ fn Trial.true_warning(self, item: Stepped, is_in_list: Bool) -> Text? {
   }
 
   expect inside == Set.of([step])
-  if into_next.all(gap => gap == step) or into_next.all(gap => gap >= 2 * step) { return none }
+  if into_next.all(gap => gap == step) { return none }
+  if item.written_end is not none and into_next.all(gap => gap >= 2 * step) { return none }
   sizes = listed(into_next.keys().sorted().map(gap => "{gap}"), "or")
   leaves = if is_in_list { "by itself leaves" } else { "leaves" }
   "\"{text}\" {leaves} uneven gaps: {step} {noun}s, but {sizes} where it starts again in the next {cycle}."
@@ -175,22 +178,36 @@ test "every step in the months or the weekdays is judged as its runs show" {
   (unit, low, high) = each((Unit.month, 1, 12), (Unit.weekday, 0, 7))
   trial = Trial(unit)
   for first in low..=high {
-    for limit in first..=high {
-      for step in 1..=high + 1 { trial.expect_true_warnings([Stepped { first, limit, step }]) }
+    for step in 1..=high + 1 {
+      trial.expect_true_warnings([Stepped { first, written_end: none, step }])
+      for end in first..=high {
+        trial.expect_true_warnings([Stepped { first, written_end: end, step }])
+      }
+    }
+  }
+}
+
+test "so is every step with no end, in the minutes or the hours" {
+  unit = each(Unit.minute, Unit.hour)
+  trial = Trial(unit)
+  for first in 0..=unit.high {
+    for step in 1..=unit.high + 2 {
+      trial.expect_true_warnings([Stepped { first, written_end: none, step }])
     }
   }
 }
 
 test "so are steps in the days, in months of each length" {
-  trial = Trial(:day, each("*", "1", "2", "4", "2,4", "1,2"))
+  trial = Trial(:day, each("*", "1", "2", "4", "2,4", "1,2", "2,3"))
+  written_end = each(some(31), none)
   for first in [1, 2, 15, 28, 29, 30, 31] {
     for step in 2..=32 {
-      trial.expect_true_warnings([Stepped { first, limit: 31, step }])
+      trial.expect_true_warnings([Stepped { first, written_end, step }])
     }
   }
 }
 
-type Choice { a: u8, b: u8, step: u8, runs_to_end: Bool }
+type Choice { a: u8, b: u8, step: u8, runs_to_end: Bool, hides_end: Bool }
 type Choices = List<Choice> where 1 <= it.size <= 3
 
 test "so is any list of steps, in any field" (unit: Unit, choices: Choices, month_bits: u16) {
@@ -201,7 +218,7 @@ test "so is any list of steps, in any field" (unit: Unit, choices: Choices, mont
       (Int(choice.a) % count, if choice.runs_to_end { count - 1 } else { Int(choice.b) % count })
     Stepped {
       first: unit.low + min(a, b),
-      limit: unit.low + max(a, b),
+      written_end: if choice.hides_end { none } else { unit.low + max(a, b) },
       step: Int(choice.step) % (count + 2) + 1,
     }
   })
@@ -267,6 +284,20 @@ test "a step is reported just when the job has its odd gap, at the end of any da
       for (times, nouns) in [("*/7 0,23", "minutes"), ("*/7 8,9", "minutes"), ("0 */5", "hours")] {
         job = "{times} {dates}"
         expect (job, warned(job).contains("{nouns}, but 4 ")) == (job, has_gap(job, nouns, 4))
+      }
+    }
+  }
+}
+
+test "a step with no end is reported just when the job has its long gap" {
+  day = each("*", "1", "1,31", "15/5", "20/10", "29/2")
+  for month in ["*", "2", "1,2", "2,3", "1,12", "6/2", "2/3"] {
+    for weekday in ["*", "mon", "4/2"] {
+      dates = "{day} {month} {weekday}"
+      expect_real_gaps("0 0 {dates}")
+      for (times, nouns) in [("5/5 0,23", "minutes"), ("5/5 8,9", "minutes"), ("0 9/2", "hours")] {
+        job = "{times} {dates}"
+        expect (job, warned(job).contains("{nouns}, but 10 ")) == (job, has_gap(job, nouns, 10))
       }
     }
   }
