@@ -1,9 +1,7 @@
 # Notes
 
 ## Open questions
-- **Is a pause an uneven gap?** A range that pauses for two steps or more, such as `9-17/2`, is taken
-  to be meant, and gets no warning. That also passes `5/5` in the minutes, which waits 10 minutes at
-  the turn of the hour and may be a slip. Warning of every such step would catch `9/2` in the hours.
+None.
 
 ## Rules that must always hold
 1. When both the day of the month and the weekday are restricted, matching either one is enough.
@@ -13,6 +11,8 @@
 4. The runs listed are the next ones, in order: none is left out and none is made up.
 5. A clock change never makes a job with a fixed time run twice for that time, or lose its run.
 6. A line that can't be read is reported, and doesn't stop the others from being explained.
+7. A step with no written end is never passed as a deliberate pause.
+8. Every gap that a warning gives is a real one, unless it says "by itself".
 
 ## Other rules that a user would notice
 - A day field is unrestricted only if it begins with `*` and leaves nothing out, so `0 0 1-31 * mon`
@@ -31,6 +31,9 @@
 - A step's odd gap counts only where the job carries on into the next hour, day or month. So
   `*/45 9-10` is uneven, and `*/45 9` isn't. A step that picks just one value is reported in any case,
   unless it fits exactly, as `*/60` does.
+- A range with a written end that pauses for two steps or more, such as `9-17/2` or `5-59/5`, is taken
+  to be meant, and gets no warning. An item such as `9/2` or `5/5` is warned of, in any field, however
+  long its odd gap is.
 - Each item of a list is judged by itself. A warning says "by itself" where other items, the other
   day field or a month that's too short may give the whole job other gaps.
 - A list gets no warning of its steps if it's evenly spaced as a whole, and misses no month. Nor does

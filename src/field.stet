@@ -30,6 +30,9 @@ pub fn Term.has(self, value: Int) -> Bool {
   @first <= value <= @limit and (value - @first) % @step == 0
 }
 
+// `9-23/2` has one, and `9/2` doesn't, though they pick the same hours.
+pub fn Term.has_written_end(self) -> Bool { @text.has('-') }
+
 spec fn Term.picks(self, unit: Unit, value: Int) -> Bool {
   if unit is :weekday {
     value < 7 and (@has(value) or (value == 0 and @has(7)))

@@ -135,8 +135,8 @@ fn warning(unit: Unit, term: Term, cycles: Cycles, job_may_differ: Bool) -> Text
   var gaps = cycles.continued.filter_map(length => length - try spread(unit, term, length)).sorted()
   if gaps.all(gap => gap == term.step) { return none }
 
-  // A range with room for a whole step outside it, such as `9-17/2`, is meant to pause.
-  if gaps.all(gap => gap / 2 >= term.step) { return none }
+  // A written range with room for a whole step outside it, such as `9-17/2`, is meant to pause.
+  if term.has_written_end() and gaps.all(gap => gap / 2 >= term.step) { return none }
   gaps.dedup()
   sizes = listed(gaps.map(gap => "{gap}"), "or")
   leaves = if job_may_differ { "by itself leaves" } else { "leaves" }
