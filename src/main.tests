@@ -233,3 +233,52 @@ test "a written end, a job that stops and even gaps get no such warning" with sc
 
   expect_result(input, CommandResult { stdout })
 }
+
+test "a setting that looks like a job is shown, and isn't a mistake" with scenarios {
+  input = """
+    TZ=UTC 0 0 * * * backup
+    LANG=C NICE=5 @daily tidy
+    CRON_TZ=UTC 30 2 * * mon report
+    """
+
+  stdout = """
+    Runs after Wed 2027-01-06 12:00 +00:00
+
+    Line 1: TZ=UTC 0 0 * * * backup
+      Warning  Cron takes this whole line as a setting, so it runs no job.
+
+    Line 2: LANG=C NICE=5 @daily tidy
+      Warning  Cron takes this whole line as a setting, so it runs no job.
+
+    Line 3: CRON_TZ=UTC 30 2 * * mon report
+      Warning  This time zone isn't applied to the runs listed below.
+      Warning  Cron takes this whole line as a setting, so it runs no job.
+
+    """
+
+  expect_result(input, CommandResult { stdout })
+}
+
+test "other settings are passed over, and a bad name is a mistake" with scenarios {
+  input = """
+    WHEN=0 0 * * *
+    NOTE="runs 0 0 * * * nightly"
+    OFTEN = @daily
+    ARGS=-v 99 0 * * *
+    MY-VAR=1
+    """
+
+  stdout = """
+    Runs after Wed 2027-01-06 12:00 +00:00
+
+    Line 5: MY-VAR=1
+      Error    expected five fields, but found 1
+
+    """
+
+  expect_result(input, CommandResult {
+    exit_code: 1,
+    stdout,
+    stderr: "cron-explain: 1 line couldn't be read\n",
+  })
+}
