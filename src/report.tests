@@ -183,3 +183,73 @@ test "a damaged line is explained or refused, without a panic" (at: u8, junk: Te
   report = Report { clock, start: time_on(clock, "2027-03-13 12:00"), run_count: 2 }
   _ = report.explain(1, good[..cut] + junk + good[cut + 1..], _ => {})
 }
+
+const no_job = "  Warning  Cron takes this whole line as a setting, so it runs no job.\n"
+const other_zone = "  Warning  This time zone isn't applied to the runs listed below.\n"
+
+// All that's printed for a line, which mustn't count as a mistake.
+fn explanation(line: Str) -> Text {
+  clock = Clock.steady(0)
+  report = Report { clock, start: time_on(clock, "2027-01-06 12:00"), run_count: 1 }
+  var printed = ""
+  expect report.explain(1, line, bytes => printed.add(bytes.utf8_lossy()))
+  printed
+}
+
+// A setting gets its warnings and nothing else, or is passed over if it has none.
+fn expect_setting(line: Str, rows: Str) {
+  heading = if rows.is_empty() { "" } else { "\nLine 1: {line.trim().replace("\t", " ")}\n" }
+  expect (line, explanation(line)) == (line, heading + rows)
+}
+
+fn expect_job_noticed(job: Str) {
+  for (name, rows) in [("TZ", ""), ("_path2", ""), ("CRON_TZ", other_zone)] {
+    for equals in ["=", " =\t "] {
+      for value in ["UTC", "C NICE=5", "it's\t\"a", "a # b"] {
+        expect_setting("{name}{equals}{value} {job}", rows + no_job)
+        expect_setting(" {name}{equals}{value}\t{job.replace(" ", " \t")} A=1 go", rows + no_job)
+        for quote in ["\"", "'"] {
+          expect_setting("{name}{equals}{quote}{value} {job} go{quote}", rows)
+        }
+      }
+
+      // The value's first word doesn't count.
+      expect_setting("{name}{equals}{job}", rows)
+    }
+  }
+}
+
+test "any job that follows a setting is noticed, unless the value is quoted" (drawn: Drawn) {
+  expect_job_noticed(drawn.expression())
+}
+
+test "so is any shorthand" {
+  expect_job_noticed(
+    each("@hourly", "@daily", "@midnight", "@weekly", "@monthly", "@yearly", "@annually", "@reboot")
+  )
+}
+
+test "a setting is shown just when a schedule comes after its first word" {
+  // Each word has the fields that it's valid in, counting from the minute.
+  words: List<(Str, List<Int>)> = [
+    ("*", [0, 1, 2, 3, 4]),
+    ("30", [0, 2]),
+    ("@often", []),
+    ("@daily", []),
+  ]
+  size = each(0..=7)
+  for choice in 0..1 << (2 * size) {
+    value = List.filled_by(size, at => words[(choice >> (2 * at)) & 3])
+    var has_schedule = false
+    for at in 1..size {
+      is_expression =
+        at + 5 <= size and [0, 1, 2, 3, 4].all(field => value[at + field].1.has(field))
+      if is_expression or value[at].0 == "@daily" { has_schedule = true }
+    }
+
+    expect_setting(
+      "A={value.map(word => word.0).join(" ")}",
+      if has_schedule { no_job } else { "" },
+    )
+  }
+}
