@@ -13,6 +13,7 @@ None.
 6. A line that can't be read is reported, and doesn't stop the others from being explained.
 7. A step with no written end is never passed as a deliberate pause.
 8. Every gap that a warning gives is a real one, unless it says "by itself".
+9. A setting never gets runs, and never changes the exit code.
 
 ## Other rules that a user would notice
 - A day field is unrestricted only if it begins with `*` and leaves nothing out, so `0 0 1-31 * mon`
@@ -28,6 +29,7 @@ None.
 - A setting's name has only letters, digits and `_`, and doesn't begin with a digit. So `MY-VAR=1`
   and quoted names are mistakes, though Vixie cron takes them.
 - `CRON_TZ` isn't applied, and gets a warning. So does a command that looks like a sixth field.
+- A `CRON_TZ` line that also looks like a job is warned of its time zone first.
 - A step's odd gap counts only where the job carries on into the next hour, day or month. So
   `*/45 9-10` is uneven, and `*/45 9` isn't. A step that picks just one value is reported in any case,
   unless it fits exactly, as `*/60` does.

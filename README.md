@@ -49,6 +49,13 @@ Build it with `stet build -o tmp/cron-explain`, and then:
 It exits with 1 if a line had a mistake, after explaining the rest, and with 2 if it couldn't use an
 option or a file. Warnings don't change the exit code.
 
+## A setting can't share a line with a job
+Cron takes all of `TZ=UTC 0 0 * * * backup` as a setting, so the backup never runs. Such a line is
+shown with a warning, and gets no runs. It's noticed only if the value, which follows the first `=`
+and any blanks, doesn't begin with `"` or `'`, and has a valid five-field expression or a known
+shorthand somewhere after its first word. Other settings are passed over, apart from `CRON_TZ`. So
+nothing is said of `TZ="UTC" 0 0 * * * backup`, or of `TZ= @daily backup`.
+
 ## When the clock changes
 | The job | A time that's skipped | A time that's repeated |
 |-|-|-|
@@ -62,7 +69,7 @@ So a `*` says more than which values match, and a rewrite won't turn `0-45/15 2`
 - *Fields.* An expression is accepted exactly when it has five valid fields, and each picks just the
   values that its text names. src/notation.stet says what a text names.
 - *Lines.* The whole input is read, and no line that begins with a digit, `*` or `@` is passed over as
-  a comment or a setting.
+  a comment or a setting. A line that's taken as a setting gets no runs, and isn't counted as a mistake.
 - *The day rule.* When both the day of the month and the weekday are restricted, matching either one
   is enough.
 - *The clock.* It makes each change that was read at its time, and otherwise moves on by a minute each
@@ -92,7 +99,8 @@ only tested. So is how short the rewrite gets, and it isn't always the shortest 
 
 **Where the proofs stop.** These are only tested:
 - Splitting a crontab's line into its five fields and its command, and the shorthands.
-- That comments and settings are passed over, and that an indented change isn't.
+- Which lines are comments or settings, and which settings look like jobs.
+- That an indented change isn't passed over.
 - Splitting a change's line into its time and its offsets, and that a good list of changes or a
   well-formed `--from` is accepted.
 - Turning a run or a rewrite into a row, the order of the rows, the messages and the exit codes.
@@ -105,5 +113,6 @@ of day.
 - *The remarks on runs and the Clock rows* are compared with what a minute-by-minute model of a cron
   daemon does, on drawn clocks. The runs are compared with it too, and with the standard library's cron.
 - *Impossible dates and uneven steps* are compared with the dates and gaps of the runs that occur.
+- *The warning that a setting runs no job* is looked for with each expression put after a setting.
 
 The other warnings are tested on examples alone.

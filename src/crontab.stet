@@ -1,14 +1,20 @@
 // Tells apart the kinds of line in a crontab.
+import ./schedule { Schedule }
 
 pub type Line =
-  | ignored    // a blank line, a comment or a setting
-  | time_zone  // a setting that moves the jobs below it to another clock
+  | ignored  // a blank line, a comment, or a setting that needs no warning
+  | setting(Setting)
   | at_startup
   | unknown_shorthand(Text)
   | job(Job)
 
 // The expression has one space between its fields, which haven't been checked yet.
 pub data Job { expression: Text, command: Text }
+
+pub data Setting {
+  is_time_zone: Bool,  // It moves the jobs below it to another clock.
+  looks_like_job: Bool,
+}
 
 const blanks = ascii_set(" \t")
 
@@ -29,8 +35,9 @@ pub fn Line.parse(line: Str) -> Line {
 
   text = line.trim()
   if text.is_empty() or text.starts_with("#") { return :ignored }
-  if setting_name(text) is some(name) {
-    return if name == "CRON_TZ" { :time_zone } else { :ignored }
+  if split_setting(text) is some((name, value)) {
+    setting = Setting { is_time_zone: name == "CRON_TZ", looks_like_job: holds_schedule(value) }
+    return if setting.is_time_zone or setting.looks_like_job { :setting(setting) } else { :ignored }
   }
 
   if not text.starts_with("@") {
@@ -44,15 +51,34 @@ pub fn Line.parse(line: Str) -> Line {
   :job(Job { expression, command })
 }
 
-// Returns MAILTO for `MAILTO = root`.
-fn setting_name(text: Str) -> Str? {
-  (before, some(_)) = text.cut('=') else return none
+// Returns MAILTO and root for `MAILTO = root`.
+fn split_setting(text: Str) -> (Str, Str)? {
+  (before, some(after)) = text.cut('=') else return none
   name = before.trim()
   is_name = name.get(0) is some(first)
     and not first.is_digit()
     and name.bytes.all(byte => byte.is_letter() or byte.is_digit() or byte == '_')
 
-  if is_name { name } else { none }
+  if is_name { (name, after.trim_start()) } else { none }
+}
+
+// Whether a setting's value goes on like a job after its first word, as in `UTC 0 0 * * * backup`.
+fn holds_schedule(value: Str) -> Bool {
+  claim terminates
+
+  if value.starts_with("\"") or value.starts_with("'") { return false }
+  words = value.words().list()
+  for at in 1..words.size {
+    if words[at] == "@reboot" or shorthand(words[at]) is not none { return true }
+    if is_expression(words[at..].first_items(5).join(" ")) { return true }
+  }
+
+  false
+}
+
+fn is_expression(text: Str) -> Bool {
+  _ = Schedule.parse(text) catch _ { return false }
+  true
 }
 
 // Returns up to `count` words, joined by spaces, and the rest of the text as it was written.

@@ -10,7 +10,8 @@ test "a job's fields are split from its command" {
 
 test "comments, blank lines and settings aren't jobs" {
   expect Line.parse(each("", " \t", "  # 0 2 * * *", "MAILTO=root", "_PATH2 = /bin")) == :ignored
-  expect Line.parse("CRON_TZ=Asia/Tokyo") == :time_zone
+  expect Line.parse("CRON_TZ=Asia/Tokyo")
+    == :setting(Setting { is_time_zone: true, looks_like_job: false })
 }
 
 test "shorthands stand for five fields" {

@@ -31,12 +31,17 @@ pub fn Report.explain(self, line_number: Int, text: Str, add: fn([u8]) fails io.
     result == (Line.parse(text) is not :unknown_shorthand(_))
   }
 
+  // Nothing but a job gets runs, even if it looks like one.
+  claim if Line.parse(text) is not :job(_) { print_run never called }
+
   line = Line.parse(text)
   if line is not :ignored { add("\nLine {line_number}: {printable(text.trim())}\n") }
 
   match line {
     :ignored => {}
-    :time_zone => add(row("Warning", "This time zone isn't applied to the runs listed below."))
+    :setting(setting) => for warning in warnings.about_setting(setting) {
+      add(row("Warning", warning))
+    }
     :at_startup => add(row("Means", "Once, when cron starts."))
     :unknown_shorthand(word) => {
       add(row("Error", "there's no shorthand \"{word}\""))

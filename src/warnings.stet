@@ -1,5 +1,6 @@
-// Points out the parts of a schedule that probably don't do what their author meant.
+// Points out the parts of a line that probably don't do what their author meant.
 import time
+import ./crontab { Setting }
 import ./field { Field }
 import ./gaps
 import ./schedule { Schedule }
@@ -12,6 +13,19 @@ pub fn about(schedule: Schedule, command: Str) -> List<Text> {
   if day_rule(schedule) is some(warning) { found.push(warning) }
   if sixth_field(command) is some(word) {
     found.push("\"{word}\" looks like a sixth field, but cron takes it as the command.")
+  }
+
+  found
+}
+
+pub fn about_setting(setting: Setting) -> List<Text> {
+  var found = List<Text>()
+  if setting.is_time_zone {
+    found.push("This time zone isn't applied to the runs listed below.")
+  }
+
+  if setting.looks_like_job {
+    found.push("Cron takes this whole line as a setting, so it runs no job.")
   }
 
   found

@@ -33,3 +33,8 @@ expect_count 1 'No more before the year 10000.'
 awk 'BEGIN { for (n = 0; n < 200000; n++) printf "%d,", n % 4 * 15; print "0 * * * *" }' > long
 "$PROGRAM" long --from 2027-01-01T00:00 > out
 expect_count 1 'Compact  */15 * * * *'
+
+# A setting may have very many words that are nearly an expression, before one that is.
+awk 'BEGIN { printf "A=1"; for (n = 0; n < 100000; n++) printf " 1 1 1 1 x"; print " 0 0 * * *" }' > setting
+"$PROGRAM" setting --from 2027-01-01T00:00 > out
+expect_count 1 'so it runs no job'
