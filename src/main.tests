@@ -282,3 +282,20 @@ test "other settings are passed over, and a bad name is a mistake" with scenario
     stderr: "cron-explain: 1 line couldn't be read\n",
   })
 }
+
+test "a repeated item is warned of once" with scenarios {
+  input = "*/7,*/7 * * * * a"
+
+  stdout = """
+    Runs after Wed 2027-01-06 12:00 +00:00
+
+    Line 1: */7,*/7 * * * * a
+      Means    At minutes 0, 7, 14, ..., 56 of every hour, every day.
+      Compact  */7 * * * *
+      Warning  "*/7" by itself leaves uneven gaps: 7 minutes, but 4 where it starts again in the next hour.
+      Runs     Wed 2027-01-06 12:07 +00:00
+
+    """
+
+  expect_result(input, CommandResult { stdout })
+}
