@@ -6,8 +6,15 @@ import ./gaps
 import ./schedule { Schedule }
 import ./words { listed, month_name, ordinal }
 
+spec fn has_no_repeat(warnings: [Text]) -> Bool {
+  every later in 0..warnings.size {
+    every earlier in 0..later { warnings[earlier] != warnings[later] }
+  }
+}
+
 pub fn about(schedule: Schedule, command: Str) -> List<Text> {
   claim terminates
+  claim has_no_repeat(result)
 
   var found = impossible_dates(schedule) + gaps.uneven_steps(schedule)
   if day_rule(schedule) is some(warning) { found.push(warning) }
@@ -19,6 +26,8 @@ pub fn about(schedule: Schedule, command: Str) -> List<Text> {
 }
 
 pub fn about_setting(setting: Setting) -> List<Text> {
+  claim has_no_repeat(result)
+
   var found = List<Text>()
   if setting.is_time_zone {
     found.push("This time zone isn't applied to the runs listed below.")

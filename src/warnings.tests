@@ -116,3 +116,22 @@ test "so they are with a star before or after the day" {
     }
   }
 }
+
+// Silence would meet the claim that no warning is repeated.
+test "repeating a list's items adds no warning, and loses or moves none" (drawn: Drawn) {
+  fields = drawn.expression().words().list()
+  repeated = fields.map(field => {
+    if field.has(',') {
+      "{field},{field.split(',').list().reversed().join(",")}"
+    } else {
+      copy field
+    }
+  })
+
+  expect warned(repeated.join(" "), "* run") == warned(drawn.expression(), "* run")
+}
+
+test "a repeated warning keeps its first place, and those that differ all stay" {
+  found = about(Schedule.parse("*/9,*/7,*/9,*/07,*/7 */7,1,*/7 * * *"), "")
+  expect found.map(warning => copy warning.cut(' ').0).join(" ") == `"*/9" "*/7" "*/07" "*/7"`
+}
