@@ -14,6 +14,7 @@ None.
 7. A step with no written end is never passed as a deliberate pause.
 8. Every gap that a warning gives is a real one, unless it says "by itself".
 9. A setting never gets runs, and never changes the exit code.
+10. No line is given the same warning twice.
 
 ## Other rules that a user would notice
 - A day field is unrestricted only if it begins with `*` and leaves nothing out, so `0 0 1-31 * mon`
@@ -38,6 +39,8 @@ None.
   long its odd gap is.
 - Each item of a list is judged by itself. A warning says "by itself" where other items, the other
   day field or a month that's too short may give the whole job other gaps.
+- A repeated item's warning is printed once, in its first place, and still says "by itself" if it's
+  about gaps. Items that are spelled differently, such as `*/7` and `*/07`, each get their own.
 - A list gets no warning of its steps if it's evenly spaced as a whole, and misses no month. Nor does
   a day field, if the other one makes the job run every day.
 - Impossible dates aren't reported for a day field that has every day. A day that only a `*/n` picks

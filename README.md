@@ -86,6 +86,7 @@ So a `*` says more than which values match, and a rewrite won't turn `0-45/15 2`
 - *Dead schedules.* The test for one says so exactly when no minute in the years 0 to 9999 matches.
   That test always ends. So does the search for a run, and the work on the English, the rewrite, the
   warnings and the remarks.
+- *Warnings.* The list of a line's warnings never has the same one twice.
 - *Bad lines.* Every line is explained in turn, whatever was wrong with those above it, unless output
   is lost or the program panics. No index, contract or arithmetic in its own code can make it panic,
   short of a count that outgrows 64 bits.
@@ -103,7 +104,7 @@ only tested. So is how short the rewrite gets, and it isn't always the shortest 
 - That an indented change isn't passed over.
 - Splitting a change's line into its time and its offsets, and that a good list of changes or a
   well-formed `--from` is accepted.
-- Turning a run or a rewrite into a row, the order of the rows, the messages and the exit codes.
+- Turning a run, a rewrite or a warning into a row, the order of the rows, the messages and the exit codes.
 
 The proofs also take the standard library's word for the calendar, and for reading a date or a time
 of day.

@@ -22,7 +22,8 @@ pub fn about(schedule: Schedule, command: Str) -> List<Text> {
     found.push("\"{word}\" looks like a sixth field, but cron takes it as the command.")
   }
 
-  found
+  // An item may be repeated, as in `*/7,*/7`. A Set keeps each warning in its first place.
+  Set.of(found).into_list()
 }
 
 pub fn about_setting(setting: Setting) -> List<Text> {

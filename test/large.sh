@@ -38,3 +38,8 @@ expect_count 1 'Compact  */15 * * * *'
 awk 'BEGIN { printf "A=1"; for (n = 0; n < 100000; n++) printf " 1 1 1 1 x"; print " 0 0 * * *" }' > setting
 "$PROGRAM" setting --from 2027-01-01T00:00 > out
 expect_count 1 'so it runs no job'
+
+# Its items may each have a warning, and each be repeated.
+awk 'BEGIN { for (n = 0; n < 200000; n++) printf "*/%d,", n % 100000 + 61; print "1 * * * *" }' > steps
+"$PROGRAM" steps --from 2027-01-01T00:00 > out
+expect_count 100000 'picks just one minute'
