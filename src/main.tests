@@ -299,3 +299,39 @@ test "a repeated item is warned of once" with scenarios {
 
   expect_result(input, CommandResult { stdout })
 }
+
+test "a step whose one day a month may lack picks at most one" with scenarios {
+  input = """
+    0 0 31/31 * * a
+    0 0 29/5 2 * b
+    0 0 29/5 1 * c
+    """
+
+  stdout = """
+    Runs after Wed 2027-01-06 12:00 +00:00
+
+    Line 1: 0 0 31/31 * * a
+      Means    At 00:00, on the 31st of every month.
+      Compact  0 0 31 * *
+      Warning  February has no 31st.
+      Warning  April, June, September and November have no 31st.
+      Warning  "31/31" doesn't mean every 31 days: it picks at most one day in each month.
+      Runs     Sun 2027-01-31 00:00 +00:00
+
+    Line 2: 0 0 29/5 2 * b
+      Means    At 00:00, on the 29th of February.
+      Compact  0 0 29 2 *
+      Warning  February has a 29th only in leap years.
+      Warning  "29/5" doesn't mean every 5 days: it picks at most one day in each month.
+      Runs     Tue 2028-02-29 00:00 +00:00
+
+    Line 3: 0 0 29/5 1 * c
+      Means    At 00:00, on the 29th of January.
+      Compact  0 0 29 1 *
+      Warning  "29/5" doesn't mean every 5 days: it picks just one day in each month.
+      Runs     Fri 2027-01-29 00:00 +00:00
+
+    """
+
+  expect_result(input, CommandResult { stdout })
+}
