@@ -29,10 +29,14 @@ test "a step that's longer than its range is reported" {
 }
 
 test "months of different lengths are judged together" {
-  (fields, item, step) =
-    each(("31/31 *", "31/31", 31), ("*/30 2", "*/30", 30), ("1,*/31 *", "*/31", 31))
+  (fields, item, step, count) = each(
+    ("31/31 *", "31/31", 31, "at most one"),
+    ("*/30 2", "*/30", 30, "just one"),
+    ("1,*/31 *", "*/31", 31, "just one"),
+  )
+
   expect warned("0 0 {fields} *")
-    == "\"{item}\" doesn't mean every {step} days: it picks just one day in each month."
+    == "\"{item}\" doesn't mean every {step} days: it picks {count} day in each month."
 }
 
 test "even steps and deliberate pauses aren't" {
@@ -148,7 +152,8 @@ fn Trial.true_warning(self, item: Stepped, is_in_list: Bool) -> Text? {
 
   if step == 1 or inside.union(across).all(gap => gap == step) { return none }
   if inside.is_empty() {
-    return "\"{text}\" doesn't mean every {step} {noun}s: it picks just one {noun} in each {cycle}."
+    count = if @misses_a_month(text) { "at most one" } else { "just one" }
+    return "\"{text}\" doesn't mean every {step} {noun}s: it picks {count} {noun} in each {cycle}."
   }
 
   expect inside == Set.of([step])
@@ -203,6 +208,20 @@ test "so are steps in the days, in months of each length" {
   for first in [1, 2, 15, 28, 29, 30, 31] {
     for step in 2..=32 {
       trial.expect_true_warnings([Stepped { first, written_end, step }])
+    }
+  }
+}
+
+test "so is a step that picks one of the last days, in any one or two months" {
+  first_month = each(1..=12)
+  for second_month in first_month..=12 {
+    trial = Trial(:day, "{first_month},{second_month}")
+    for first in 28..=31 {
+      item = Stepped { first, written_end: none, step: 5 }
+      trial.expect_true_warnings([item])
+
+      // Another item gives each month a run, but this one is still judged by itself.
+      trial.expect_true_warnings([Stepped { first: 1, written_end: 2, step: 1 }, item])
     }
   }
 }
