@@ -34,6 +34,8 @@ None.
 - A step's odd gap counts only where the job carries on into the next hour, day or month. So
   `*/45 9-10` is uneven, and `*/45 9` isn't. A step that picks just one value is reported in any case,
   unless it fits exactly, as `*/60` does.
+- Such a step is said to pick "at most one day in each month" if a chosen month is too short for that
+  day, even if only in common years. If all of them always are, only the impossible date is reported.
 - A range with a written end that pauses for two steps or more, such as `9-17/2` or `5-59/5`, is taken
   to be meant, and gets no warning. An item such as `9/2` or `5/5` is warned of, in any field, however
   long its odd gap is.

@@ -128,7 +128,9 @@ fn warning(unit: Unit, term: Term, cycles: Cycles, job_may_differ: Bool) -> Text
 
   (noun, cycle) = nouns(unit)
   if spreads.all(distance => distance == 0) and cycles.lengths.any(length => length != term.step) {
-    return "\"{term.text}\" doesn't mean every {term.step} {noun}s: it picks just one {noun} in each {cycle}."
+    // A month that's too short for the term has no spread.
+    count = if spreads.size < cycles.lengths.size { "at most one" } else { "just one" }
+    return "\"{term.text}\" doesn't mean every {term.step} {noun}s: it picks {count} {noun} in each {cycle}."
   }
 
   // These go from the term's last value in one cycle to its first in the next.
