@@ -69,7 +69,8 @@ So a `*` says more than which values match, and a rewrite won't turn `0-45/15 2`
 - *Fields.* An expression is accepted exactly when it has five valid fields, and each picks just the
   values that its text names. src/notation.stet says what a text names.
 - *Lines.* The whole input is read, and no line that begins with a digit, `*` or `@` is passed over as
-  a comment or a setting. A line that's taken as a setting gets no runs, and isn't counted as a mistake.
+  a comment or a setting. A line that's taken as a setting gets no runs, and isn't counted as a
+  mistake.
 - *The day rule.* When both the day of the month and the weekday are restricted, matching either one
   is enough.
 - *The clock.* It makes each change that was read at its time, and otherwise moves on by a minute each
@@ -86,7 +87,8 @@ So a `*` says more than which values match, and a rewrite won't turn `0-45/15 2`
 - *Dead schedules.* The test for one says so exactly when no minute in the years 0 to 9999 matches.
   That test always ends. So does the search for a run, and the work on the English, the rewrite, the
   warnings and the remarks.
-- *Warnings.* The list of a line's warnings never has the same one twice.
+- *Warnings.* The list of a line's warnings never has the same one twice. That dropping a repeat
+  loses no other warning is only tested.
 - *Bad lines.* Every line is explained in turn, whatever was wrong with those above it, unless output
   is lost or the program panics. No index, contract or arithmetic in its own code can make it panic,
   short of a count that outgrows 64 bits.
@@ -104,7 +106,8 @@ only tested. So is how short the rewrite gets, and it isn't always the shortest 
 - That an indented change isn't passed over.
 - Splitting a change's line into its time and its offsets, and that a good list of changes or a
   well-formed `--from` is accepted.
-- Turning a run, a rewrite or a warning into a row, the order of the rows, the messages and the exit codes.
+- Turning a run, a rewrite or a warning into a row, the order of the rows, the messages and the exit
+  codes.
 
 The proofs also take the standard library's word for the calendar, and for reading a date or a time
 of day.
@@ -114,6 +117,6 @@ of day.
 - *The remarks on runs and the Clock rows* are compared with what a minute-by-minute model of a cron
   daemon does, on drawn clocks. The runs are compared with it too, and with the standard library's cron.
 - *Impossible dates and uneven steps* are compared with the dates and gaps of the runs that occur.
-- *The warning that a setting runs no job* is looked for with each expression put after a setting.
+- *The warning that a setting runs no job* is looked for where the expression follows a setting.
 
 The other warnings are tested on examples alone.
