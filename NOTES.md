@@ -15,6 +15,9 @@ None.
 8. Every gap that a warning gives is a real one, unless it says "by itself".
 9. A setting never gets runs, and never changes the exit code.
 10. No line is given the same warning twice.
+11. The timeline has exactly the runs that the explanations would list in its window, in the order in
+    which they happen. Each is shown once, or counted in its folded job.
+12. Folding never changes the totals.
 
 ## Other rules that a user would notice
 - A day field is unrestricted only if it begins with `*` and leaves nothing out, so `0 0 1-31 * mon`
@@ -53,5 +56,12 @@ None.
   listed.
 - Changes have to be in order, each has to start from the offset that the last one ended with, and no
   two may skip or repeat the same time. `#` begins a comment there.
-- A `--from` without an offset is refused if the clock skips that time or shows it twice.
+- A `--from` or `--until` without an offset is refused if the clock skips that time or shows it twice.
+- Both lose their seconds before the window is measured, so 12:00:59 to 12:01:00 is one minute. Its
+  limit of 366 days is in real time, whatever the clock does.
+- A clock change is in the window if the minute that it jumps to is. So one at `--until` is an entry,
+  and one at `--from` isn't.
+- "No make-up" names a job even if it has no run in the window, or has one of its own at the jump.
+- A job that makes up for several times at once is one run in the timeline, and in its totals.
+- With `--until`, `-n 0` folds every job that runs. A job with one run then has it as first and last.
 - Dates end with the year 9999.
