@@ -21,37 +21,47 @@ pub spec fn runs_in(schedule: Schedule, period: Period, instant: Int) -> Bool {
     }
 }
 
-// Returns the first run that's later than `after`, or none if there's none before the year 10000.
-pub fn next_run(schedule: Schedule, clock: Clock, after: Instant) -> LocalTime? {
+// Returns the first run that's later than `after` and earlier than `before`, if there is one. There
+// are none after the year 9999.
+pub fn next_run(
+  schedule: Schedule,
+  clock: Clock,
+  after: Instant,
+  before: Instant = last_instant,
+) -> LocalTime? {
   require after < last_instant
 
   claim terminates
   claim if result is some(run) {
-    run.instant() > after and runs_at(schedule, clock, run.instant())
+    after < run.instant() < before and runs_at(schedule, clock, run.instant())
   }
 
   claim if result is some(run) { clock.shows(run.instant(), run.reading) }
-  claim every instant in after + 1..(result?.instant() else last_instant) {
+  claim every instant in after + 1..(result?.instant() else before) {
     not runs_at(schedule, clock, instant)
   }
 
   proof clock.periods_are_in_order()
   for index in clock.period_index(after)..clock.periods.size {
-    if next_run_in(schedule, clock.periods[index], after) is some(run) { return run }
+    period = clock.periods[index]
+    if period.start >= before { break }
+    if next_run_in(schedule, period, after, before) is some(run) { return run }
   }
 
   none
 }
 
-fn next_run_in(schedule: Schedule, period: Period, after: Instant) -> LocalTime? {
+fn next_run_in(schedule: Schedule, period: Period, after: Instant, before: Instant) -> LocalTime? {
+  require period.start < before
+
   claim terminates
   claim if result is some(run) {
     run.offset == period.offset
-      and run.instant() > after
+      and after < run.instant() < before
       and runs_in(schedule, period, run.instant())
   }
 
-  claim every instant in after + 1..(result?.instant() else last_instant) {
+  claim every instant in after + 1..(result?.instant() else before) {
     not runs_in(schedule, period, instant)
   }
 
@@ -65,7 +75,7 @@ fn next_run_in(schedule: Schedule, period: Period, after: Instant) -> LocalTime?
     from = max(from, period.jumped_from())
   }
 
-  reading = try first_match(schedule, from, period.end + period.offset)
+  reading = try first_match(schedule, from, min(period.end, before) + period.offset)
   LocalTime { reading, offset: period.offset }
 }
 

@@ -41,6 +41,19 @@ test "a job with a star follows the clock" {
     == "07 01:30 -04:00, 07 01:30 -05:00, 07 02:30 -05:00"
 }
 
+test "a search can stop short of a run, even one that makes up for a skipped time" {
+  (expression, due) = each(
+    ("0 23 * * *", "2027-03-13 23:00"),
+    ("30 2 * * *", "2027-03-14 03:00"),
+    ("0 0 1 12 *", "2027-12-01 00:00"),
+  )
+
+  (schedule, clock) = (Schedule.parse(expression), clock_of(new_york_changes))
+  (after, run) = (time_on(clock, "2027-03-13 12:00").instant(), time_on(clock, due))
+  expect next_run(schedule, clock, after, run.instant()) is none
+  expect next_run(schedule, clock, after, run.instant() + 1) == run
+}
+
 type Hour = Int where 0 <= it <= 3
 type Jump = Int where -6 <= it <= 6  // in quarters of an hour
 const minute_fields = ["*", "*/20", "0", "30", "0,45", "0-59"]
