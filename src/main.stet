@@ -4,20 +4,27 @@ must only panic explicitly
 import cli
 import io
 import system
-import ./clock { Clock }
+import ./clock { Clock, LocalTime }
 import ./report { Report }
+import ./timeline { Timeline }
 import ./timestamp { Timestamp }
+import ./window { Window }
 
 // Explains each line of a crontab, and lists its coming runs.
 data Options {
   file: cli.FileOrDash?,  // the cron lines, or standard input if it's left out
   from: Text,  // list runs after this time, such as "2027-03-13 12:00 -05:00"
+  until: Text?,  // print one timeline of all the runs up to this time, and no explanations
   changes: cli.File?,  // clock changes, one to a line, such as "2027-03-14 02:00 -05:00 to -04:00"
   count: Size = 5,  // how many runs to list for each line
 }
 
 Options is cli.Cli {
-  file as "FILE", from as "--from TIME", changes as "--changes FILE", count as "-n --count"
+  file as "FILE",
+  from as "--from TIME",
+  until as "--until TIME",
+  changes as "--changes FILE",
+  count as "-n --count"
 }
 
 type BadInput { message: Text }
@@ -25,6 +32,17 @@ type BadInput { message: Text }
 fn read_clock(path: Path) -> Clock? {
   Clock.parse(io.read(path).utf8_lossy()) catch clock.ChangeError(e) {
     fail BadInput { message: "--changes, line {e.line_number}: {e.problem.message}" }
+  }
+}
+
+fn parse_time(option: Str, text: Str) -> Timestamp {
+  timestamp.parse(text)
+    else fail BadInput { message: "{option} has to be a time, such as \"2027-03-13 12:00 -05:00\"" }
+}
+
+fn locate_time(option: Str, local_clock: Clock, stamp: Timestamp) -> LocalTime {
+  local_clock.locate(stamp) catch problem {
+    fail BadInput { message: "{option}: {problem.message}" }
   }
 }
 
@@ -56,16 +74,21 @@ fn prepare_report(options: Options) -> Report {
     }
   }
 
-  from = timestamp.parse(options.from)
-    else fail BadInput { message: "--from has to be a time, such as \"2027-03-13 12:00 -05:00\"" }
-
+  from = parse_time("--from", options.from)
   changing = if options.changes is some(file) { read_clock(file.path()) } else { none }
   local_clock = changing else Clock.steady(from.offset else 0)
-  start = local_clock.locate(from) catch problem {
-    fail BadInput { message: "--from: {problem.message}" }
+  start = locate_time("--from", local_clock, from)
+  Report { clock: local_clock, start, run_count: options.count }
+}
+
+// The window begins where the explanations would, and is on their clock.
+fn prepare_window(report: Report, until_text: Str) -> Window {
+  until = locate_time("--until", report.clock, parse_time("--until", until_text))
+  if not window.is_allowed(report.start, until) {
+    fail BadInput { message: "--until has to be from one minute to 366 days after --from" }
   }
 
-  Report { clock: local_clock, start, run_count: options.count }
+  Window { clock: report.clock, from: report.start, until }
 }
 
 fn read_crontab(file: cli.FileOrDash?) -> Text {
@@ -79,7 +102,7 @@ fn read_crontab(file: cli.FileOrDash?) -> Text {
 }
 
 // Returns the number of lines that have mistakes.
-fn run(options: Options) -> Int {
+fn print_explanations(options: Options) -> Int {
   // Each line is explained in turn, under its own number, whatever was wrong with those above it.
   claim before Report.explain(report, line_number, text, _) {
     last prepare_report(given) returned prepared
@@ -107,6 +130,22 @@ fn run(options: Options) -> Int {
   })
 
   mistakes
+}
+
+// Returns the number of lines that have mistakes.
+fn print_timeline(options: Options, until: Str) -> Int {
+  timeline = Timeline { window: prepare_window(prepare_report(options), until) }
+  input = read_crontab(options.file)
+  var mistakes = 0
+  io.with_stdout(add => { mistakes = timeline.print(input.lines(), add) })
+  mistakes
+}
+
+fn run(options: Options) -> Int {
+  match options.until {
+    some(until) => print_timeline(options, until)
+    none => print_explanations(options)
+  }
 }
 
 fn report_error(exit_code: u8, message: Str) -> u8 {

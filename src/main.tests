@@ -16,10 +16,12 @@ fn output_for(lines: [u8], options: Str = "--from 2027-01-06T12:00 -n 1") -> Tex
   run_command(options, input: lines).stdout
 }
 
-fn expect_result(input: Str, expected: CommandResult) {
-  with_tool(() => {
-    expect run_command("--from '2027-01-06 12:00' -n 1", input: input) == expected
-  })
+fn expect_result(
+  input: Str,
+  expected: CommandResult,
+  options: Str = "--from '2027-01-06 12:00' -n 1",
+) {
+  with_tool(() => { expect run_command(options, input: input) == expected })
 }
 
 test "explains a file, across a clock change" with scenarios {
@@ -334,4 +336,60 @@ test "a step whose one day a month may lack picks at most one" with scenarios {
     """
 
   expect_result(input, CommandResult { stdout })
+}
+
+const bad_length = "--until has to be from one minute to 366 days after --from"
+
+test "a bad --until stops the command" with scenarios {
+  (options, message) = each(
+    (
+      "--from 2027-01-06T12:00 --until soon",
+      "--until has to be a time, such as \"2027-03-13 12:00 -05:00\"",
+    ),
+    (
+      "--from 2027-01-06T12:00 --until ''",
+      "--until has to be a time, such as \"2027-03-13 12:00 -05:00\"",
+    ),
+    (
+      "--from 2027-03-14T00:00 --until 2027-03-14T02:30 --changes new-york",
+      "--until: the clock skips that time",
+    ),
+    (
+      "--from '2027-11-07 00:00' --until '2027-11-07 01:30' --changes new-york",
+      "--until: the clock shows that time twice, so add its offset from UTC",
+    ),
+    (
+      "--from 9999-12-31T00:00Z --until 9999-12-31T23:30-01:00",
+      "--until: the local time is outside the years 0 to 9999",
+    ),
+    ("--from 2027-01-06T12:00 --until 2027-01-06T11:59", bad_length),
+    ("--from 2027-01-06T12:00 --until 2027-01-06T12:00:59", bad_length),
+    ("--from '2027-01-01 00:00' --until '2028-01-02 00:01'", bad_length),
+    // The clock shows 366 days more, but has gone back by an hour.
+    ("--from 2027-06-01T00:00 --until 2028-06-01T00:00 --changes new-york", bad_length),
+  )
+
+  expected = CommandResult { exit_code: 2, stderr: "cron-explain: {message}\n" }
+  expect_result("30 1 * * * expire\n0 0 1 1 * archive\n", expected, options)
+}
+
+test "a window is measured in real time, and shown as the clock shows it" with scenarios {
+  (options, times) = each(
+    (
+      "--from 2027-01-06T12:00:59+01:00 --until 2027-01-06T12:01",
+      "Wed 2027-01-06 12:00 +01:00, up to Wed 2027-01-06 12:01 +01:00",
+    ),
+    (
+      "--from 2027-11-07T01:59-04:00 --until 2027-11-07T06:00Z --changes new-york",
+      "Sun 2027-11-07 01:59 -04:00, up to Sun 2027-11-07 01:00 -05:00",
+    ),
+    (
+      "--from 2026-06-01T00:00 --until 2027-06-02T01:00 --changes new-york",
+      "Mon 2026-06-01 00:00 -05:00, up to Wed 2027-06-02 01:00 -04:00",
+    ),
+  )
+
+  with_tool(() => {
+    expect output_for("", options).starts_with("Runs after {times}\n")
+  })
 }

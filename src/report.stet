@@ -13,6 +13,8 @@ import ./search
 import ./warnings
 import ./words
 
+pub const never_runs = "Never, since none of its dates exists."
+
 pub data Report { clock: Clock, start: LocalTime, run_count: Size }
 
 pub fn Report.heading(self) -> Text { "Runs after {dated(@start)}\n" }
@@ -35,7 +37,7 @@ pub fn Report.explain(self, line_number: Int, text: Str, add: fn([u8]) fails io.
   claim if Line.parse(text) is not :job(_) { print_run never called }
 
   line = Line.parse(text)
-  if line is not :ignored { add("\nLine {line_number}: {printable(text.trim())}\n") }
+  if line is not :ignored { add("\n{line_heading(line_number, text)}\n") }
 
   match line {
     :ignored => {}
@@ -101,7 +103,7 @@ fn Report.explain_job(self, job: Job, add: fn([u8]) fails io.Error) -> Bool {
     @list_runs(schedule, add)
     for effect in jumps.effects(schedule, @clock, @start.instant()) { add(row("Clock", effect)) }
   } else {
-    add(row("Runs", "Never, since none of its dates exists."))
+    add(row("Runs", never_runs))
   }
 
   true
@@ -142,12 +144,16 @@ fn print_run(label: Str, run: LocalTime, remark: Text?, add: fn([u8]) fails io.E
   add(row(label, dated(run) + (remark.map(text => "  ({text})") else "")))
 }
 
-fn row(label: Str, text: Str) -> Text { "  {label.pad_end(9)}{printable(text)}\n" }
+pub fn line_heading(line_number: Int, text: Str) -> Text {
+  "Line {line_number}: {printable(text.trim())}"
+}
+
+pub fn row(label: Str, text: Str) -> Text { "  {label.pad_end(9)}{printable(text)}\n" }
 
 // An inherited file could hold anything, including a terminal's escape codes.
 fn printable(text: Str) -> Text { printf.replace_control_chars(text.replace("\t", " ")) }
 
-fn dated(time: LocalTime) -> Text {
+pub fn dated(time: LocalTime) -> Text {
   weekday = words.weekday_name(calendar.date_of(time.reading).weekday())
   "{weekday.first_bytes(3)} {time.text()}"
 }
