@@ -141,7 +141,11 @@ fn Report.list_runs(self, schedule: Schedule, add: fn([u8]) fails io.Error) {
 fn print_rewrite(text: Str, add: fn([u8]) fails io.Error) { add(row("Compact", text)) }
 
 fn print_run(label: Str, run: LocalTime, remark: Text?, add: fn([u8]) fails io.Error) {
-  add(row(label, dated(run) + (remark.map(text => "  ({text})") else "")))
+  add(row(label, remarked(dated(run), remark)))
+}
+
+pub fn remarked(text: Str, remark: Text?) -> Text {
+  if remark is some(said) { "{text}  ({said})" } else { text }
 }
 
 pub fn line_heading(line_number: Int, text: Str) -> Text {

@@ -1,18 +1,23 @@
 // Lays out all of a crontab's runs in a window as one timeline.
 import io
+import ./agenda { Agenda }
+import ./clock { LocalTime }
 import ./crontab { Line }
-import ./report { Report, dated, line_heading, never_runs, row }
+import ./jumps
+import ./report { Report, dated, line_heading, never_runs, remarked, row }
 import ./schedule { Schedule }
 import ./search
 import ./window { Window }
 
 pub data Timeline { window: Window }
 
+data Job { heading: Text, schedule: Schedule }
+
 // Passes the timeline to `add`, a row at a time. Returns the number of lines that have mistakes.
 pub fn Timeline.print(self, lines: [Str], add: fn([u8]) fails io.Error) -> Int {
   add("Runs after {dated(@window.from)}, up to {dated(@window.until)}\n")
 
-  var mistakes = 0
+  var mistakes = 0, shown = List<Job>()
   report = Report { clock: @window.clock, start: @window.from, run_count: 0 }
   for index, text in lines {
     // Anything but a valid job is shown just as in the explanations.
@@ -21,16 +26,42 @@ pub fn Timeline.print(self, lines: [Str], add: fn([u8]) fails io.Error) -> Int {
       continue
     }
 
-    if @window.first_run(schedule) is none {
-      add("\n{line_heading(index + 1, text)}\n")
+    job = Job { heading: line_heading(index + 1, text), schedule }
+    if @window.first_run(schedule) is not none {
+      shown.push(job)
+    } else {
+      add("\n{job.heading}\n")
       add(row("Runs", if search.can_fire(schedule) { "None in this window." } else { never_runs }))
     }
   }
 
+  @print_entries(shown, add)
   mistakes
 }
 
 fn schedule_of(text: Str) -> Schedule? {
   :job(job) = Line.parse(text) else return none
   Schedule.parse(job.expression) catch _ { return none }
+}
+
+fn Timeline.print_entries(self, shown: [Job], add: fn([u8]) fails io.Error) {
+  var agenda = Agenda(@window, shown.map(job => job.schedule)), margin = Margin {}
+  while agenda.pop() is some(entry) {
+    job = shown[entry.job]
+    remark = jumps.remark(job.schedule, @window.clock, entry.time)
+    add("{margin.next(entry.time)}  {remarked(job.heading, remark)}\n")
+  }
+}
+
+// The column of times, to the left of the entries.
+type Margin { latest: LocalTime? = none }
+
+const no_time = " ".repeat("Sun 2027-03-14 03:00 -04:00".size)
+
+// Only the first entry of a minute shows its time, and the first of all follows a blank line.
+fn Margin.next(edit self, time: LocalTime) -> Text {
+  match replace(edit @latest, time) {
+    none => "\n{dated(time)}"
+    some(above) => if above == time { no_time } else { dated(time) }
+  }
 }

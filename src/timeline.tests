@@ -48,3 +48,26 @@ test "a line with no run in the window is shown first, and says why" {
 
     """
 }
+
+test "entries are in real order, and in file order within a minute" {
+  input = "30 1 * * * expire\n*/30 1 * * * warm\n*/30 1 * * * warm"
+  expect timeline_of(input, "2027-11-07 01:00 -04:00", "2027-11-07 01:00 -05:00") == """
+
+    Sun 2027-11-07 01:30 -04:00  Line 1: 30 1 * * * expire  (the first 01:30)
+                                 Line 2: */30 1 * * * warm  (the first 01:30)
+                                 Line 3: */30 1 * * * warm  (the first 01:30)
+    Sun 2027-11-07 01:00 -05:00  Line 2: */30 1 * * * warm  (the second 01:00)
+                                 Line 3: */30 1 * * * warm  (the second 01:00)
+
+    """
+}
+
+test "an entry shows its line as safely as a heading does" {
+  expect timeline_of(" @hourly\t\u{1B}[2J ", "2027-01-06 12:00", "2027-01-06 13:00")
+    .starts_with("\nWed 2027-01-06 13:00 -05:00  Line 1: @hourly \u{FFFD}[2J\n")
+}
+
+test "a window may end with the calendar" {
+  expect timeline_of("59 23 * * *", "9999-12-31 00:00", "9999-12-31 23:59")
+    .starts_with("\nFri 9999-12-31 23:59 -05:00  Line 1: 59 23 * * *\n")
+}
