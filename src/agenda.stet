@@ -21,8 +21,10 @@ pub fn Agenda.new(window: Window, take schedules: List<Schedule>) -> Agenda {
   Agenda { window, schedules, next }
 }
 
-// Removes the earliest run that's left. Within a minute, the jobs keep their order.
-pub fn Agenda.pop(edit self) -> Entry? {
+// Removes the earliest run that's left, if it's before `end`. In a minute, the jobs keep their
+// order.
+pub fn Agenda.pop_before(edit self, end: Instant) -> Entry? {
+  if (try @next.peek()).time.instant() >= end { return none }
   entry = try @next.pop(comes_before)
   if @window.run_after(@schedules[entry.job], entry.time) is some(time) {
     @next.push(Entry { ..entry, time }, comes_before)

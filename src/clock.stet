@@ -23,6 +23,8 @@ pub fn Period.jumped_from(self) -> Int { @start + @previous_offset }
 // What it showed instead.
 pub fn Period.jumped_to(self) -> Int { @start + @offset }
 
+pub fn Period.begins_with_jump(self) -> Bool { @offset != @previous_offset }
+
 pub type Clock { pub readonly periods: List<Period> } where covers_all_time(periods)
 
 fn covers_all_time(periods: [Period]) -> Bool {

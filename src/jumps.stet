@@ -51,8 +51,14 @@ fn outcome_of(schedule: Schedule, period: Period, after: Instant) -> Text? {
   }
 }
 
-fn jump_text(period: Period) -> Text {
-  require period.offset != period.previous_offset
+// Whether the period's jump skips a time of the job's that it doesn't make up for.
+pub fn loses_a_run(schedule: Schedule, period: Period) -> Bool {
+  schedule.follows_clock()
+    and first_match(schedule, period.jumped_from(), period.jumped_to()) is not none
+}
+
+pub fn jump_text(period: Period) -> Text {
+  require period.begins_with_jump()
 
   (from, to) = (period.jumped_from(), period.jumped_to())
   new_date = if calendar.date_of(to) == calendar.date_of(from) {

@@ -56,7 +56,8 @@ test "entries are in real order, and in file order within a minute" {
     Sun 2027-11-07 01:30 -04:00  Line 1: 30 1 * * * expire  (the first 01:30)
                                  Line 2: */30 1 * * * warm  (the first 01:30)
                                  Line 3: */30 1 * * * warm  (the first 01:30)
-    Sun 2027-11-07 01:00 -05:00  Line 2: */30 1 * * * warm  (the second 01:00)
+    Sun 2027-11-07 01:00 -05:00  Clock: 2027-11-07 02:00 becomes 01:00.
+                                 Line 2: */30 1 * * * warm  (the second 01:00)
                                  Line 3: */30 1 * * * warm  (the second 01:00)
 
     """
@@ -70,4 +71,30 @@ test "an entry shows its line as safely as a heading does" {
 test "a window may end with the calendar" {
   expect timeline_of("59 23 * * *", "9999-12-31 00:00", "9999-12-31 23:59")
     .starts_with("\nFri 9999-12-31 23:59 -05:00  Line 1: 59 23 * * *\n")
+}
+
+test "a change names the jobs whose skipped times are lost, and no others" {
+  input = """
+    * 2 * * * no-run
+    0,30 2 * * * made-up
+    0 * * * * own-run
+    * 3 * * * not-skipped
+    59 */2 * * * last-minute
+    * 2 * * mon other-day
+    """
+
+  expect timeline_of(input, "2027-03-14 01:59", "2027-03-14 03:00").contains("""
+
+    Sun 2027-03-14 03:00 -04:00  Clock: 2027-03-14 02:00 becomes 03:00. No make-up for lines 1, 3 and 5.
+                                 Line 2: 0,30 2 * * * made-up  (makes up for 02:00 and 02:30)
+                                 Line 3: 0 * * * * own-run
+                                 Line 4: * 3 * * * not-skipped
+
+    """)
+}
+
+test "a change is an entry just when the minute that it jumps to is in the window" {
+  expect timeline_of("", "2027-03-14 01:59", "2027-03-14 03:00")
+    .starts_with("\nSun 2027-03-14 03:00 -04:00  Clock: 2027-03-14 02:00 becomes 03:00.\n")
+  expect not timeline_of("", "2027-03-14 03:00", "2027-11-07 01:59 -04:00").contains("Clock")
 }

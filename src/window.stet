@@ -1,6 +1,6 @@
 // The stretch of time that a timeline covers.
 import ./calendar { minutes_per_day }
-import ./clock { Clock, LocalTime }
+import ./clock { Clock, LocalTime, Period }
 import ./runs
 import ./schedule { Schedule }
 
@@ -11,6 +11,11 @@ pub data Window { clock: Clock, from: LocalTime, until: LocalTime } where is_all
 
 pub fn is_allowed(from: LocalTime, until: LocalTime) -> Bool {
   1 <= until.instant() - from.instant() <= max_minutes
+}
+
+// The clock's periods that overlap the window, or hold its `from`.
+pub fn Window.periods(self) -> [Period] {
+  @clock.periods[@clock.period_index(@from.instant())..=@clock.period_index(@until.instant())]
 }
 
 pub fn Window.first_run(self, schedule: Schedule) -> LocalTime? { @run_after(schedule, @from) }
