@@ -232,6 +232,14 @@ pub data LocalTime { reading: Reading, offset: Offset }
 pub fn LocalTime.instant(self) -> Instant { @reading - @offset }
 pub fn LocalTime.text(self) -> Text { timestamp.text(@reading, @offset) }
 
+// Returns none if the clock is then outside the years 0 to 9999.
+pub fn Clock.time_at(self, instant: Instant) -> LocalTime? {
+  require instant < last_instant
+
+  offset = @periods[@period_index(instant)].offset
+  LocalTime { reading: try Reading.of(instant + offset), offset }
+}
+
 // Whether the timestamp could mean this instant.
 pub spec fn Clock.means(self, stamp: Timestamp, instant: Int) -> Bool {
   if stamp.offset is some(given) {
@@ -271,10 +279,8 @@ pub fn Clock.locate(self, stamp: Timestamp) -> LocalTime {
   proof @periods_are_in_order()
   if stamp.offset is some(given) {
     instant = stamp.reading - given
-    offset = @periods[@period_index(instant)].offset
-    prove @shows(instant, instant + offset)
-    reading = Reading.of(instant + offset) else fail TimeProblem.outside_calendar
-    return LocalTime { reading, offset }
+    prove @shows(instant, instant + @periods[@period_index(instant)].offset)
+    return @time_at(instant) else fail TimeProblem.outside_calendar
   }
 
   showing = @periods.filter(period => period.start <= stamp.reading - period.offset < period.end)

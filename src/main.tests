@@ -393,3 +393,104 @@ test "a window is measured in real time, and shown as the clock shows it" with s
     expect output_for("", options).starts_with("Runs after {times}\n")
   })
 }
+
+test "a timeline goes through a repeated hour twice" with scenarios {
+  options = "--from '2027-11-07 00:00' --until '2027-11-07 02:00' --changes new-york"
+  input = """
+    30 1 * * * expire
+    */30 1 * * * warm
+    @hourly rotate
+    """
+
+  stdout = """
+    Runs after Sun 2027-11-07 00:00 -04:00, up to Sun 2027-11-07 02:00 -05:00
+
+    Sun 2027-11-07 01:00 -04:00  Line 2: */30 1 * * * warm  (the first 01:00)
+                                 Line 3: @hourly rotate  (the first 01:00)
+    Sun 2027-11-07 01:30 -04:00  Line 1: 30 1 * * * expire  (the first 01:30)
+                                 Line 2: */30 1 * * * warm  (the first 01:30)
+    Sun 2027-11-07 01:00 -05:00  Clock: 2027-11-07 02:00 becomes 01:00.
+                                 Line 2: */30 1 * * * warm  (the second 01:00)
+                                 Line 3: @hourly rotate  (the second 01:00)
+    Sun 2027-11-07 01:30 -05:00  Line 2: */30 1 * * * warm  (the second 01:30)
+    Sun 2027-11-07 02:00 -05:00  Line 3: @hourly rotate
+
+    Runs in all: 8
+    Busiest minute: Sun 2027-11-07 01:00 -04:00, with lines 2 and 3
+
+    """
+
+  expect_result(input, CommandResult { stdout }, options)
+}
+
+test "lines with no entry come first in a timeline, and a mistake doesn't stop it" with scenarios {
+  options = "--from '2027-01-06 12:00' --until '2027-01-15 09:00'"
+  input = """
+    # inherited
+    MAILTO=ops
+    CRON_TZ=Asia/Tokyo
+    61 * * * * broken
+    @reboot agent
+    0 0 30 2 * close-books
+    0 0 1 * * invoices
+    0 9 13 * fri remind
+    0 9 13 * fri remind
+    """
+
+  stdout = """
+    Runs after Wed 2027-01-06 12:00 +00:00, up to Fri 2027-01-15 09:00 +00:00
+
+    Line 3: CRON_TZ=Asia/Tokyo
+      Warning  This time zone isn't applied to the runs listed below.
+
+    Line 4: 61 * * * * broken
+      Error    the minute has to be from 0 to 59, not "61"
+
+    Line 5: @reboot agent
+      Means    Once, when cron starts.
+
+    Line 6: 0 0 30 2 * close-books
+      Runs     Never, since none of its dates exists.
+
+    Line 7: 0 0 1 * * invoices
+      Runs     None in this window.
+
+    Fri 2027-01-08 09:00 +00:00  Line 8: 0 9 13 * fri remind
+                                 Line 9: 0 9 13 * fri remind
+    Wed 2027-01-13 09:00 +00:00  Line 8: 0 9 13 * fri remind
+                                 Line 9: 0 9 13 * fri remind
+    Fri 2027-01-15 09:00 +00:00  Line 8: 0 9 13 * fri remind
+                                 Line 9: 0 9 13 * fri remind
+
+    Runs in all: 6
+    Busiest minute: Fri 2027-01-08 09:00 +00:00, with lines 8 and 9
+
+    """
+
+  expect_result(
+    input,
+    CommandResult { exit_code: 1, stdout, stderr: "cron-explain: 1 line couldn't be read\n" },
+    options,
+  )
+}
+
+test "a timeline may have nothing but a clock change" with scenarios {
+  options = "--from '2027-03-14 01:00' --until '2027-03-14 03:00' --changes new-york"
+  input = """
+    */30 2 * * * warm
+    """
+
+  stdout = """
+    Runs after Sun 2027-03-14 01:00 -05:00, up to Sun 2027-03-14 03:00 -04:00
+
+    Line 1: */30 2 * * * warm
+      Runs     None in this window.
+
+    Sun 2027-03-14 03:00 -04:00  Clock: 2027-03-14 02:00 becomes 03:00. No make-up for line 1.
+
+    Runs in all: 0
+
+    """
+
+  expect_result(input, CommandResult { stdout }, options)
+}

@@ -7,78 +7,82 @@ import ./jumps
 import ./report { Report, dated, line_heading, never_runs, remarked, row }
 import ./schedule { Schedule }
 import ./search
-import ./window { Window }
+import ./tally { Crowd, Tally }
+import ./window { Slot, Window }
 import ./words
 
 pub data Timeline { window: Window }
 
-data Job { line_number: Int, heading: Text, schedule: Schedule }
-
 // Passes the timeline to `add`, a row at a time. Returns the number of lines that have mistakes.
 pub fn Timeline.print(self, lines: [Str], add: fn([u8]) fails io.Error) -> Int {
+  slots = lines.map(slot_of)
+  tally = Tally.of(@window, slots)
   add("Runs after {dated(@window.from)}, up to {dated(@window.until)}\n")
 
-  var mistakes = 0, jobs = List<Job>(), shown = List<Job>()
+  var mistakes = 0
   report = Report { clock: @window.clock, start: @window.from, run_count: 0 }
   for index, text in lines {
-    line_number = index + 1
-
     // Anything but a valid job is shown just as in the explanations.
-    schedule = schedule_of(text) else {
-      if not report.explain(line_number, text, add) { mistakes += 1 }
+    schedule = slots[index] else {
+      if not report.explain(index + 1, text, add) { mistakes += 1 }
       continue
     }
 
-    job = Job { line_number, heading: line_heading(line_number, text), schedule }
-    jobs.push(job)
-    if @window.first_run(schedule) is not none {
-      shown.push(job)
-    } else {
-      add("\n{job.heading}\n")
+    if tally.runs[index] is none {
+      add("\n{line_heading(index + 1, text)}\n")
       add(row("Runs", if search.can_fire(schedule) { "None in this window." } else { never_runs }))
     }
   }
 
-  @print_entries(jobs, shown, add)
+  @print_entries(lines, slots, add)
+  print_totals(tally.total, tally.busiest, add)
   mistakes
 }
 
-fn schedule_of(text: Str) -> Schedule? {
+fn slot_of(text: Str) -> Slot {
   :job(job) = Line.parse(text) else return none
-  Schedule.parse(job.expression) catch _ { return none }
+  Frozen.of(Schedule.parse(job.expression) catch _ { return none })
 }
 
-fn Timeline.print_entries(self, jobs: [Job], shown: [Job], add: fn([u8]) fails io.Error) {
-  var agenda = Agenda(@window, shown.map(job => job.schedule)), margin = Margin {}
+fn Timeline.print_entries(self, lines: [Str], slots: [Slot], add: fn([u8]) fails io.Error) {
+  var agenda = Agenda(@window, slots), margin = Margin {}
   for period in @window.periods() {
     if period.begins_with_jump() and period.start > @window.from.instant() {
       time = LocalTime { reading: period.jumped_to(), offset: period.offset }
-      add("{margin.next(time)}  Clock: {jumps.jump_text(period)}.{no_make_up(period, jobs)}\n")
+      add("{margin.next(time)}  Clock: {jumps.jump_text(period)}.{no_make_up(period, slots)}\n")
     }
 
     while agenda.pop_before(period.end) is some(entry) {
-      job = shown[entry.job]
-      remark = jumps.remark(job.schedule, @window.clock, entry.time)
-      add("{margin.next(entry.time)}  {remarked(job.heading, remark)}\n")
+      schedule = slots[entry.line] else panic("only a job has runs")
+      heading = line_heading(entry.line + 1, lines[entry.line])
+      remark = jumps.remark(schedule, @window.clock, entry.time)
+      add("{margin.next(entry.time)}  {remarked(heading, remark)}\n")
     }
   }
 }
 
-fn no_make_up(period: Period, jobs: [Job]) -> Text {
-  losers = jobs.filter_map(job => if jumps.loses_a_run(job.schedule, period) {
-    job.line_number
-  } else {
-    none
-  })
+fn no_make_up(period: Period, slots: [Slot]) -> Text {
+  var losers = List<Size>()
+  for line, slot in slots {
+    if slot is some(schedule) and jumps.loses_a_run(schedule, period) { losers.push(line) }
+  }
 
   if losers.is_empty() { "" } else { " No make-up for {named_lines(losers)}." }
 }
 
-fn named_lines(numbers: [Int]) -> Text {
-  require numbers.size > 0
+fn print_totals(total: Int, busiest: Crowd?, add: fn([u8]) fails io.Error) {
+  add("\nRuns in all: {total}\n")
+  if busiest is some(crowd) {
+    add("Busiest minute: {dated(crowd.time)}, with {named_lines(crowd.lines)}\n")
+  }
+}
 
-  noun = if numbers.size == 1 { "line" } else { "lines" }
-  "{noun} {words.listed(numbers.map(number => "{number}"))}"
+// Positions count from 0, and line numbers from 1.
+fn named_lines(positions: [Size]) -> Text {
+  require positions.size > 0
+
+  noun = if positions.size == 1 { "line" } else { "lines" }
+  "{noun} {words.listed(positions.map(position => "{position + 1}"))}"
 }
 
 // The column of times, to the left of the entries.

@@ -46,6 +46,8 @@ test "a line with no run in the window is shown first, and says why" {
     Line 9: 1 13 * * * just-after
       Runs     None in this window.
 
+    Runs in all: 0
+
     """
 }
 
@@ -59,6 +61,9 @@ test "entries are in real order, and in file order within a minute" {
     Sun 2027-11-07 01:00 -05:00  Clock: 2027-11-07 02:00 becomes 01:00.
                                  Line 2: */30 1 * * * warm  (the second 01:00)
                                  Line 3: */30 1 * * * warm  (the second 01:00)
+
+    Runs in all: 5
+    Busiest minute: Sun 2027-11-07 01:30 -04:00, with lines 1, 2 and 3
 
     """
 }
@@ -97,4 +102,17 @@ test "a change is an entry just when the minute that it jumps to is in the windo
   expect timeline_of("", "2027-03-14 01:59", "2027-03-14 03:00")
     .starts_with("\nSun 2027-03-14 03:00 -04:00  Clock: 2027-03-14 02:00 becomes 03:00.\n")
   expect not timeline_of("", "2027-03-14 03:00", "2027-11-07 01:59 -04:00").contains("Clock")
+}
+
+test "the two passes through a repeated time aren't one busy minute" {
+  expect timeline_of("30 * * * *", "2027-11-07 00:59", "2027-11-07 02:00")
+    .ends_with("\nRuns in all: 2\n")
+}
+
+test "the busiest minute may be the window's first or last, and the earliest wins a tie" {
+  pairs = "1 12 * * *\n1 12 * * *\n0 13 * * *\n0 13 * * *\n"
+  expect timeline_of(pairs, "2027-01-06 12:00", "2027-01-06 13:00")
+    .ends_with("Busiest minute: Wed 2027-01-06 12:01 -05:00, with lines 1 and 2\n")
+  expect timeline_of(pairs + "\n@hourly", "2027-01-06 12:00", "2027-01-06 13:00")
+    .ends_with("Busiest minute: Wed 2027-01-06 13:00 -05:00, with lines 3, 4 and 6\n")
 }

@@ -1,10 +1,13 @@
 // The stretch of time that a timeline covers.
 import ./calendar { minutes_per_day }
-import ./clock { Clock, LocalTime, Period }
+import ./clock { Clock, Instant, LocalTime, Period, last_instant }
 import ./runs
 import ./schedule { Schedule }
 
 const max_minutes = 366 * minutes_per_day
+
+// What a line of the crontab schedules, which is nothing unless it's a valid job.
+pub type Slot = Frozen<Schedule>?
 
 // It's after `from`, up to and including `until`.
 pub data Window { clock: Clock, from: LocalTime, until: LocalTime } where is_allowed(from, until)
@@ -13,13 +16,16 @@ pub fn is_allowed(from: LocalTime, until: LocalTime) -> Bool {
   1 <= until.instant() - from.instant() <= max_minutes
 }
 
+pub fn Window.first_instant(self) -> Instant { @from.instant() + 1 }
+pub fn Window.minutes(self) -> Size { @until.instant() - @from.instant() }
+
 // The clock's periods that overlap the window, or hold its `from`.
 pub fn Window.periods(self) -> [Period] {
   @clock.periods[@clock.period_index(@from.instant())..=@clock.period_index(@until.instant())]
 }
 
-pub fn Window.first_run(self, schedule: Schedule) -> LocalTime? { @run_after(schedule, @from) }
+pub fn Window.run_after(self, slot: Slot, after: Instant) -> LocalTime? {
+  require after < last_instant
 
-pub fn Window.run_after(self, schedule: Schedule, time: LocalTime) -> LocalTime? {
-  runs.next_run(schedule, @clock, time.instant(), @until.instant() + 1)
+  runs.next_run(try slot, @clock, after, @until.instant() + 1)
 }
