@@ -10,13 +10,15 @@ import ./timeline { Timeline }
 import ./timestamp { Timestamp }
 import ./window { Window }
 
+const default_run_count = 5
+
 // Explains each line of a crontab, and lists its coming runs.
 data Options {
   file: cli.FileOrDash?,  // the cron lines, or standard input if it's left out
   from: Text,  // list runs after this time, such as "2027-03-13 12:00 -05:00"
   until: Text?,  // print one timeline of all the runs up to this time, and no explanations
   changes: cli.File?,  // clock changes, one to a line, such as "2027-03-14 02:00 -05:00 to -04:00"
-  count: Size = 5,  // how many runs to list for each line
+  count: Size?,  // list N runs a line (5 by default), or with --until, fold each job that has more
 }
 
 Options is cli.Cli {
@@ -60,7 +62,7 @@ fn prepare_report(options: Options) -> Report {
   claim if succeeds {
     timestamp.parse(options.from) is some(from)
       and result.clock.is_time_of(from, result.start)
-      and result.run_count == options.count
+      and result.run_count == (options.count else default_run_count)
   }
 
   // That clock is the one that the file of changes describes.
@@ -78,7 +80,7 @@ fn prepare_report(options: Options) -> Report {
   changing = if options.changes is some(file) { read_clock(file.path()) } else { none }
   local_clock = changing else Clock.steady(from.offset else 0)
   start = locate_time("--from", local_clock, from)
-  Report { clock: local_clock, start, run_count: options.count }
+  Report { clock: local_clock, start, run_count: options.count else default_run_count }
 }
 
 // The window begins where the explanations would, and is on their clock.
@@ -134,7 +136,11 @@ fn print_explanations(options: Options) -> Int {
 
 // Returns the number of lines that have mistakes.
 fn print_timeline(options: Options, until: Str) -> Int {
-  timeline = Timeline { window: prepare_window(prepare_report(options), until) }
+  timeline = Timeline {
+    window: prepare_window(prepare_report(options), until),
+    fold_above: options.count,
+  }
+
   input = read_crontab(options.file)
   var mistakes = 0
   io.with_stdout(add => { mistakes = timeline.print(input.lines(), add) })

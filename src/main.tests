@@ -494,3 +494,98 @@ test "a timeline may have nothing but a clock change" with scenarios {
 
   expect_result(input, CommandResult { stdout }, options)
 }
+
+test "a folded job still counts in the totals, and is named at a clock change" with scenarios {
+  options = "--from '2027-03-13 22:00' --until '2027-03-14 06:00' --changes new-york -n 5"
+  input = """
+    0 2 * * * dump
+    30 2 * * * copy
+    0 3 * * * vacuum
+    30 1 * * * expire
+    */5 * * * * poll
+    */30 1-2 * * * warm
+    """
+
+  stdout = """
+    Runs after Sat 2027-03-13 22:00 -05:00, up to Sun 2027-03-14 06:00 -04:00
+
+    Line 5: */5 * * * * poll
+      Runs     84 in all, from Sat 2027-03-13 22:05 -05:00 to Sun 2027-03-14 06:00 -04:00
+
+    Sun 2027-03-14 01:00 -05:00  Line 6: */30 1-2 * * * warm
+    Sun 2027-03-14 01:30 -05:00  Line 4: 30 1 * * * expire
+                                 Line 6: */30 1-2 * * * warm
+    Sun 2027-03-14 03:00 -04:00  Clock: 2027-03-14 02:00 becomes 03:00. No make-up for lines 5 and 6.
+                                 Line 1: 0 2 * * * dump  (makes up for 02:00)
+                                 Line 2: 30 2 * * * copy  (makes up for 02:30)
+                                 Line 3: 0 3 * * * vacuum
+
+    Runs in all: 90
+    Busiest minute: Sun 2027-03-14 03:00 -04:00, with lines 1, 2, 3 and 5
+
+    """
+
+  expect_result(input, CommandResult { stdout }, options)
+}
+
+test "a job with just -n runs isn't folded" with scenarios {
+  options = "--from '2027-01-06 12:00 +01:00' --until 2027-01-06T14:00Z -n 3"
+  input = """
+    0 * * * * rotate
+    */20 13-14 * * * poll
+    """
+
+  stdout = """
+    Runs after Wed 2027-01-06 12:00 +01:00, up to Wed 2027-01-06 15:00 +01:00
+
+    Line 2: */20 13-14 * * * poll
+      Runs     6 in all, from Wed 2027-01-06 13:00 +01:00 to Wed 2027-01-06 14:40 +01:00
+
+    Wed 2027-01-06 13:00 +01:00  Line 1: 0 * * * * rotate
+    Wed 2027-01-06 14:00 +01:00  Line 1: 0 * * * * rotate
+    Wed 2027-01-06 15:00 +01:00  Line 1: 0 * * * * rotate
+
+    Runs in all: 9
+    Busiest minute: Wed 2027-01-06 13:00 +01:00, with lines 1 and 2
+
+    """
+
+  expect_result(input, CommandResult { stdout }, options)
+}
+
+test "a timeline may be 366 days long" with scenarios {
+  options = "--from '2027-01-01 00:00' --until '2028-01-02 00:00' --changes new-york -n 10"
+  input = """
+    * * * * * poll
+    30 2 * * * backup
+    0 0 1 1 * archive
+    """
+
+  stdout = """
+    Runs after Fri 2027-01-01 00:00 -05:00, up to Sun 2028-01-02 00:00 -05:00
+
+    Line 1: * * * * * poll
+      Runs     527040 in all, from Fri 2027-01-01 00:01 -05:00 to Sun 2028-01-02 00:00 -05:00
+
+    Line 2: 30 2 * * * backup
+      Runs     366 in all, from Fri 2027-01-01 02:30 -05:00 to Sat 2028-01-01 02:30 -05:00
+
+    Sun 2027-03-14 03:00 -04:00  Clock: 2027-03-14 02:00 becomes 03:00. No make-up for line 1.
+    Sun 2027-11-07 01:00 -05:00  Clock: 2027-11-07 02:00 becomes 01:00.
+    Sat 2028-01-01 00:00 -05:00  Line 3: 0 0 1 1 * archive
+
+    Runs in all: 527407
+    Busiest minute: Fri 2027-01-01 02:30 -05:00, with lines 1 and 2
+
+    """
+
+  expect_result(input, CommandResult { stdout }, options)
+}
+
+test "without -n, no job is folded" with scenarios {
+  with_tool(() => {
+    expect output_for("* * * * *", "--from 2027-01-06T12:00 --until 2027-01-06T13:00")
+        .count("  Line 1: ")
+      == 60
+  })
+}

@@ -7,11 +7,17 @@ import ./jumps
 import ./report { Report, dated, line_heading, never_runs, remarked, row }
 import ./schedule { Schedule }
 import ./search
-import ./tally { Crowd, Tally }
+import ./tally { Crowd, Runs, Tally }
 import ./window { Slot, Window }
 import ./words
 
-pub data Timeline { window: Window }
+pub data Timeline { window: Window, fold_above: Size? }
+
+// Any other job is folded, or has no runs.
+fn Timeline.has_entries(self, runs: Runs?) -> Bool {
+  count = runs?.count else return false
+  if @fold_above is some(limit) { count <= limit } else { true }
+}
 
 // Passes the timeline to `add`, a row at a time. Returns the number of lines that have mistakes.
 pub fn Timeline.print(self, lines: [Str], add: fn([u8]) fails io.Error) -> Int {
@@ -28,13 +34,13 @@ pub fn Timeline.print(self, lines: [Str], add: fn([u8]) fails io.Error) -> Int {
       continue
     }
 
-    if tally.runs[index] is none {
+    if not @has_entries(tally.runs[index]) {
       add("\n{line_heading(index + 1, text)}\n")
-      add(row("Runs", if search.can_fire(schedule) { "None in this window." } else { never_runs }))
+      add(row("Runs", summary(schedule, tally.runs[index])))
     }
   }
 
-  @print_entries(lines, slots, add)
+  @print_entries(lines, slots, tally, add)
   print_totals(tally.total, tally.busiest, add)
   mistakes
 }
@@ -44,8 +50,27 @@ fn slot_of(text: Str) -> Slot {
   Frozen.of(Schedule.parse(job.expression) catch _ { return none })
 }
 
-fn Timeline.print_entries(self, lines: [Str], slots: [Slot], add: fn([u8]) fails io.Error) {
-  var agenda = Agenda(@window, slots), margin = Margin {}
+fn summary(schedule: Schedule, runs: Runs?) -> Text {
+  match runs {
+    some(folded) => "{folded.count} in all, from {dated(folded.first)} to {dated(folded.last)}"
+    none => if search.can_fire(schedule) { "None in this window." } else { never_runs }
+  }
+}
+
+fn Timeline.print_entries(
+  self,
+  lines: [Str],
+  slots: [Slot],
+  tally: Tally,
+  add: fn([u8]) fails io.Error,
+) {
+  shown = List.filled_by(slots.size, line => if @has_entries(tally.runs[line]) {
+    slots[line]
+  } else {
+    none
+  })
+
+  var agenda = Agenda(@window, shown), margin = Margin {}
   for period in @window.periods() {
     if period.begins_with_jump() and period.start > @window.from.instant() {
       time = LocalTime { reading: period.jumped_to(), offset: period.offset }

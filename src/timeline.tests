@@ -1,12 +1,20 @@
 import ./examples { clock_of, new_york_changes, time_on }
 
 // The timeline in New York, without its heading.
-fn timeline_of(input: Str, from: Str, until: Str, mistakes: Int = 0) -> Text {
+fn timeline_of(
+  input: Str,
+  from: Str,
+  until: Str,
+  mistakes: Int = 0,
+  fold_above: Size? = none,
+) -> Text {
   clock = clock_of(new_york_changes)
   window = Window { clock, from: time_on(clock, from), until: time_on(clock, until) }
   var printed = ""
-  expect Timeline { window }.print(input.lines(), bytes => printed.add(bytes.utf8_lossy()))
-    == mistakes
+  expect Timeline { window, fold_above }.print(
+    input.lines(),
+    bytes => printed.add(bytes.utf8_lossy()),
+  ) == mistakes
   printed.cut('\n').1 else panic("no heading")
 }
 
@@ -115,4 +123,23 @@ test "the busiest minute may be the window's first or last, and the earliest win
     .ends_with("Busiest minute: Wed 2027-01-06 12:01 -05:00, with lines 1 and 2\n")
   expect timeline_of(pairs + "\n@hourly", "2027-01-06 12:00", "2027-01-06 13:00")
     .ends_with("Busiest minute: Wed 2027-01-06 13:00 -05:00, with lines 3, 4 and 6\n")
+}
+
+test "a limit of 0 folds every job that runs, and leaves the totals" {
+  input = "0 13 * * * once\n*/30 * * * * twice\n0 14 * * * later"
+  expect timeline_of(input, "2027-01-06 12:00", "2027-01-06 13:00", fold_above: 0) == """
+
+    Line 1: 0 13 * * * once
+      Runs     1 in all, from Wed 2027-01-06 13:00 -05:00 to Wed 2027-01-06 13:00 -05:00
+
+    Line 2: */30 * * * * twice
+      Runs     2 in all, from Wed 2027-01-06 12:30 -05:00 to Wed 2027-01-06 13:00 -05:00
+
+    Line 3: 0 14 * * * later
+      Runs     None in this window.
+
+    Runs in all: 3
+    Busiest minute: Wed 2027-01-06 13:00 -05:00, with lines 1 and 2
+
+    """
 }
