@@ -51,18 +51,25 @@ pub fn Diary.runs_after(self, after: Int) -> List<Text> {
   var rows = List<Text>()
   for at, tick in @ticks {
     if at <= after or tick.ran_for.is_empty() { continue }
-    date = time.date(tick.wall)
-    weekday = ["Mon", "Tue", "Wed", "Thu", "Fri", "Sat", "Sun"][date.weekday() - 1]
-    ahead = (tick.wall - (@start + 1m * at)).seconds() / 60
-    sign = if ahead < 0 { "-" } else { "+" }
-    offset = "{sign}{(ahead.abs() / 60).zero_pad(2)}:{(ahead.abs() % 60).zero_pad(2)}"
-    rows.push("{weekday} {date} {clock_face(tick.wall)} {offset}{@remark(at)}")
+    rows.push(@time_at(at) + @remark(at))
   }
 
   rows
 }
 
-fn Diary.remark(self, at: Int) -> Text {
+pub fn Diary.time_at(self, at: Int) -> Text {
+  wall = @ticks[at].wall
+  date = time.date(wall)
+  weekday = ["Mon", "Tue", "Wed", "Thu", "Fri", "Sat", "Sun"][date.weekday() - 1]
+  ahead = (wall - (@start + 1m * at)).seconds() / 60
+  sign = if ahead < 0 { "-" } else { "+" }
+  offset = "{sign}{(ahead.abs() / 60).zero_pad(2)}:{(ahead.abs() % 60).zero_pad(2)}"
+  "{weekday} {date} {clock_face(wall)} {offset}"
+}
+
+pub fn Diary.ran_at(self, at: Int) -> Bool { not @ticks[at].ran_for.is_empty() }
+
+pub fn Diary.remark(self, at: Int) -> Text {
   wall = @ticks[at].wall
   late = @ticks[at].ran_for.filter(due => due != wall)
   if not late.is_empty() { return "  (makes up for {named(late)})" }
@@ -79,13 +86,22 @@ pub fn Diary.jumps_after(self, after: Int) -> List<Text> {
   for at in 1..@ticks.size {
     (from, to) = (@ticks[at - 1].wall + 1m, @ticks[at].wall)
     outcome = (if to < from { @repeats(to, from, after) } else { @skips(at, after) }) else continue
-    new_date = if time.date(to) == time.date(from) { "" } else { "{time.date(to)} " }
-    rows.push(
-      "{time.date(from)} {clock_face(from)} becomes {new_date}{clock_face(to)}. That {outcome}."
-    )
+    rows.push("{@jump_at(at)} That {outcome}.")
   }
 
   rows
+}
+
+pub fn Diary.jump_at(self, at: Int) -> Text {
+  (from, to) = (@ticks[at - 1].wall + 1m, @ticks[at].wall)
+  new_date = if time.date(to) == time.date(from) { "" } else { "{time.date(to)} " }
+  "{time.date(from)} {clock_face(from)} becomes {new_date}{clock_face(to)}."
+}
+
+// Whether the clock skipped one of the job's times at this tick, and it was never started for it.
+pub fn Diary.lost_a_run_at(self, at: Int) -> Bool {
+  skipped = due_times(@job, @ticks[at - 1].wall + 1m, @ticks[at].wall)
+  skipped.any(due => not @ticks.any(tick => tick.ran_for.has(due)))
 }
 
 fn Diary.skips(self, at: Int, after: Int) -> Text? {

@@ -1,8 +1,8 @@
 import time { Date }
+import ./changes { Changes, Jump, Minutes }
 import ./daemon { Diary }
 import ./drawn { Drawn, Item, Items }
 import ./examples { clock_of, new_york_changes, time_on }
-import ./timestamp
 
 // A cron daemon in New York, which wakes each minute from one day in 2027 to another. It returns
 // the times at which it starts the job.
@@ -63,53 +63,6 @@ test "lists the runs that a daemon would start" (original: Drawn, in_spring: Boo
   expect listed == expected
 }
 
-table Jump    | minutes: Int {
-  spring      | 60
-  fall        | -60
-  minute_on   | 1
-  minute_back | -1
-  half_on     | 30
-  half_back   | -30
-  hours_on    | 200
-  hours_back  | -200
-  day_on      | 1440
-  day_back    | -1440
-}
-
-type Minutes = Int where -70 <= it <= 70
-type Pause = Int where 0 <= it <= 90
-
-// Two changes in a row. The first comes `lead` minutes after one of the job's times, and the second
-// comes `pause` minutes after the soonest that's allowed.
-data Changes { first: Jump, lead: Minutes, second: Jump, pause: Pause }
-  where (first.minutes + second.minutes).abs() < 2 * 1440  // No two offsets are that far apart.
-
-// `walls` has what the clock shows in each minute from `start`, and `jumps` has positions in it.
-data Played { list: Text, start: Moment, walls: List<Moment>, jumps: List<Int> }
-
-fn Changes.played(self, due: Moment) -> Played {
-  (first, second) = (@first.minutes, @second.minutes)
-  (first_back, second_back) = (max(-first, 0), max(-second, 0))
-  var offset = -(max(max(first, first + second), 0) + min(min(first, first + second), 0)) / 2
-  var wall = due + 1m * (@lead - first_back - 120)
-  var played = Played { list: "", start: wall - 1m * offset, walls: [], jumps: [] }
-  for (steady, jump) in [
-    (first_back + 120, first),
-    (max(first_back + second_back + @pause, 1), second),
-    (second_back + 120, 0),
-  ] {
-    played.walls += List.filled_by(steady, index => wall + 1m * index)
-    wall += 1m * steady
-    if jump == 0 { break }
-    (from, to) = (timestamp.offset_text(offset), timestamp.offset_text(offset + jump))
-    played.list.add("{time.format(wall)[..16]} {from} to {to}\n")
-    played.jumps.push(played.walls.size)
-    (wall, offset) = (wall + 1m * jump, offset + jump)
-  }
-
-  played
-}
-
 // The text of the rows that have the label, and of the unlabeled ones below them.
 fn rows_labeled(label: Str, report: Report, line: Str) -> List<Text> {
   var rows = List<Text>(), is_wanted = false
@@ -125,11 +78,7 @@ fn rows_labeled(label: Str, report: Report, line: Str) -> List<Text> {
 // The report starts `delay` minutes after one of the jumps.
 fn expect_rows_of_a_daemon(drawn: Drawn, changes: Changes, after_second: Bool, delay: Minutes) {
   job = drawn.job()
-  new_year = Date { year: 2027, month: 12, day: 31 }.start_of_day()
-  var due = new_year
-  while not job.is_due(due) and due < new_year + 72h { due += 1m }
-
-  played = changes.played(due)
+  played = changes.played_near(job)
   diary = Diary.keep(job, played.start, played.walls)
   after = played.jumps[Int(after_second)] + delay
   (runs, jumps) = (diary.runs_after(after), diary.jumps_after(after))

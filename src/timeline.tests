@@ -1,3 +1,7 @@
+import time
+import ./changes { Changes, Minutes, Played }
+import ./daemon { Diary }
+import ./drawn { Drawn, Item }
 import ./examples { clock_of, new_york_changes, time_on }
 
 // The timeline in New York, without its heading.
@@ -142,4 +146,122 @@ test "a limit of 0 folds every job that runs, and leaves the totals" {
     Busiest minute: Wed 2027-01-06 13:00 -05:00, with lines 1 and 2
 
     """
+}
+
+// A model of the timeline, from what a daemon did for each line. It covers ticks
+// `from + 1..=until`.
+data Night { lines: List<Text>, diaries: List<Diary>, jumps: List<Int>, from: Int, until: Int }
+
+fn Night.ticks(self) -> List<Int> { List.filled_by(@until - @from, index => @from + 1 + index) }
+
+fn Night.lines_where(self, is_wanted: fn(Diary) -> Bool) -> List<Int> {
+  List.filled_by(@lines.size, index => index + 1).filter(number => is_wanted(@diaries[number - 1]))
+}
+
+fn in_words(numbers: [Int]) -> Text {
+  (others, some(last)) =
+    numbers.map(number => "{number}").join(", ").cut_last(',') else return "line {numbers[0]}"
+  "lines {others} and{last}"
+}
+
+fn Night.expected(self, fold_above: Size?) -> Text {
+  var text = "Runs after {@diaries[0].time_at(@from)}, up to {@diaries[0].time_at(@until)}\n"
+  var folded = Set<Int>()
+  for index, diary in @diaries {
+    ran = @ticks().filter(at => diary.ran_at(at))
+    heading = "\nLine {index + 1}: {@lines[index]}\n  Runs     "
+    if ran.is_empty() {
+      text.add("{heading}None in this window.\n")
+    } else if fold_above is some(limit) and ran.size > limit {
+      (first, last) = (diary.time_at(ran[0]), diary.time_at(ran[ran.size - 1]))
+      text.add("{heading}{ran.size} in all, from {first} to {last}\n")
+      folded.add(index + 1)
+    }
+  }
+
+  entries = @ticks().map(at => @entries_at(at, folded)).join("")
+  text + (if entries.is_empty() { "" } else { "\n{entries}" }) + @totals()
+}
+
+fn Night.entries_at(self, at: Int, folded: Set<Int>) -> Text {
+  var entries = List<Text>()
+  if @jumps.has(at) {
+    losers = @lines_where(diary => diary.lost_a_run_at(at))
+    loss = if losers.is_empty() { "" } else { " No make-up for {in_words(losers)}." }
+    entries.push("Clock: {@diaries[0].jump_at(at)}{loss}")
+  }
+
+  for number in @lines_where(diary => diary.ran_at(at)) {
+    if folded.has(number) { continue }
+    entries.push("Line {number}: {@lines[number - 1]}{@diaries[number - 1].remark(at)}")
+  }
+
+  if entries.is_empty() { return "" }
+  "{@diaries[0].time_at(at)}  {entries.join("\n" + " ".repeat(29))}\n"
+}
+
+fn Night.totals(self) -> Text {
+  var total = 0, most = 1, busiest = ""
+  for at in @ticks() {
+    started = @lines_where(diary => diary.ran_at(at))
+    total += started.size
+    if started.size > most {
+      most = started.size
+      busiest = "Busiest minute: {@diaries[0].time_at(at)}, with {in_words(started)}\n"
+    }
+  }
+
+  "\nRuns in all: {total}\n{busiest}"
+}
+
+type Limit = Int where 0 <= it <= 200
+data DrawnLine { drawn: Drawn, is_daily: Bool, is_hourly: Bool }
+type DrawnLines = List<DrawnLine> where 1 <= it.size <= 5
+
+// Most drawn dates and hours would leave nothing to compare.
+fn DrawnLine.expression(self) -> Drawn {
+  var drawn = @drawn
+  if @is_hourly {
+    drawn.fields[1].second = Item { form: :range, a: 0, b: 23, step: 0 }
+  }
+
+  if @is_daily {
+    for position in 2..5 { drawn.fields[position].first.form = :star }
+  }
+
+  drawn
+}
+
+// Each end of the window is some minutes after one of the jumps.
+test "the timeline says what a daemon does, and folding leaves its totals alone" (
+  lines: DrawnLines,
+  changes: Changes,
+  ends: [(Bool, Minutes); 2],
+  limit: Limit,
+) {
+  drawn = lines.map(line => line.expression())
+  played = changes.played_near(drawn[0].job())
+  ticks = ends.map(((is_second, delay)) => played.jumps[Int(is_second)] + delay).sorted()
+  night = Night {
+    lines: drawn.map(line => line.expression()),
+    diaries: drawn.map(line => Diary.keep(line.job(), played.start, played.walls)),
+    jumps: played.jumps,
+    from: ticks[0],
+    until: ticks[1] + 1,
+  }
+
+  clock = clock_of(played.list)
+  from = time_on(clock, time.format(played.start + 1m * night.from))
+  until = time_on(clock, time.format(played.start + 1m * night.until))
+  for fold_above in [none, some(limit)] {
+    var printed = ""
+    timeline = Timeline { window: Window { clock, from, until }, fold_above }
+    expect timeline.print(
+      night.lines.map(line => line[..]),
+      bytes => printed.add(bytes.utf8_lossy()),
+    ) == 0
+
+    // One night can't tell a dead job from a rare one.
+    expect printed.replace(never_runs, "None in this window.") == night.expected(fold_above)
+  }
 }
