@@ -17,10 +17,37 @@ pub fn first_match(schedule: Schedule, from: Int, until: Int) -> Reading? {
   claim every reading in from..(result else until) { not matches(schedule, reading) }
 
   var at = max(from, 0)
-  while at < min(until, calendar.end) {
-    if not schedule.matches_date(calendar.date_of(at)) {
-      at += minutes_per_day - at % minutes_per_day
-    } else if not schedule.hour.has(calendar.hour_of(at)) {
+  end = min(until, calendar.end)
+  while at < end {
+    invariant at >= max(from, 0)
+      and every reading in from..min(at, end) { not matches(schedule, reading) }
+
+    midnight = at + minutes_per_day - at % minutes_per_day
+    if schedule.matches_date(calendar.date_of(at)) {
+      if first_time_of_day(schedule, at, min(midnight, end)) is some(found) { return found }
+    }
+
+    at = midnight
+  }
+
+  none
+}
+
+spec fn matches_time(schedule: Schedule, reading: Reading) -> Bool {
+  schedule.hour.has(calendar.hour_of(reading)) and schedule.minute.has(calendar.minute_of(reading))
+}
+
+// This leaves out the date, which costs far more to match than the time does.
+fn first_time_of_day(schedule: Schedule, from: Reading, until: Int) -> Reading? {
+  require until <= calendar.end
+
+  claim terminates
+  claim if result is some(found) { from <= found < until and matches_time(schedule, found) }
+  claim every reading in from..(result else until) { not matches_time(schedule, reading) }
+
+  var at: Int = from
+  while at < until {
+    if not schedule.hour.has(calendar.hour_of(at)) {
       at += 60 - at % 60
     } else if not schedule.minute.has(calendar.minute_of(at)) {
       at += 1
