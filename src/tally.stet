@@ -5,42 +5,157 @@ import ./window { Slot, Window }
 pub data Runs { count: Int, first: LocalTime, last: LocalTime }
 
 // The positions of the lines whose jobs start at one time.
-pub data Crowd { time: LocalTime, lines: List<Size> }
+pub data Crowd { time: LocalTime, lines: List<Size> } where lines.size >= 2
 
 pub data Tally {
   runs: List<Runs?>,  // for each line, or none if it has no runs
-  total: Int,
+  total: i128,
   busiest: Crowd?,  // none if no two jobs start together
 }
 
-pub fn Tally.of(window: Window, slots: [Slot]) -> Tally {
-  var runs = List<Runs?>(), starts = List.filled(window.minutes(), 0)
-  for slot in slots { runs.push(count_runs(window, slot, edit starts)) }
-
-  Tally { runs, total: starts.sum(), busiest: busiest(window, slots, starts) }
+// How many runs the line has in the window, before `end`.
+spec fn runs_before(window: Window, slot: Slot, end: Int) -> Int {
+  range_list(window.first_instant(), end).count(instant => window.has_run(slot, instant))
 }
 
-// Also adds the runs to `starts`, which says how many jobs start in each minute of the window.
-fn count_runs(window: Window, slot: Slot, edit starts: [Int]) -> Runs? {
-  require starts.size == window.minutes()
+pub spec fn run_count(window: Window, slot: Slot) -> Int {
+  runs_before(window, slot, window.until.instant() + 1)
+}
 
-  first = try window.run_after(slot, window.from.instant())
-  var runs = Runs { count: 1, first, last: first }
-  loop {
-    starts[runs.last.instant() - window.first_instant()] += 1
-    runs.last = window.run_after(slot, runs.last.instant()) else return runs
-    runs.count += 1
+spec fn starts_at(window: Window, slots: [Slot], instant: Int) -> Int {
+  slots.count(slot => window.has_run(slot, instant))
+}
+
+pub spec fn sums_up(window: Window, slot: Slot, runs: Runs?) -> Bool {
+  if runs is some(found) {
+    found.count == run_count(window, slot)
+      and window.is_run(slot, found.first)
+      and window.is_run(slot, found.last)
+      and every instant: Int {
+        if window.has_run(slot, instant) {
+          found.first.instant() <= instant <= found.last.instant()
+        }
+      }
+  } else {
+    run_count(window, slot) == 0 and every instant: Int { not window.has_run(slot, instant) }
   }
 }
 
-fn busiest(window: Window, slots: [Slot], starts: [Int]) -> Crowd? {
+pub spec fn is_busiest(window: Window, slots: [Slot], busiest: Crowd?) -> Bool {
+  crowd = busiest else return every instant: Int { starts_at(window, slots, instant) < 2 }
+  (chosen, most) = (crowd.time.instant(), crowd.lines.size)
+  window.clock.shows(chosen, crowd.time.reading)
+    and most == starts_at(window, slots, chosen)
+    and (every line: Size {
+      crowd.lines.has(line) == (line < slots.size and window.has_run(slots[line], chosen))
+    })
+    and (every instant: Int { starts_at(window, slots, instant) <= most })
+    and every instant: Int {
+      if instant < chosen { starts_at(window, slots, instant) < most }
+    }
+}
+
+pub fn Tally.of(window: Window, slots: [Slot]) -> Tally {
+  claim result.runs.size == slots.size
+  claim every line in 0..slots.size { sums_up(window, slots[line], result.runs[line]) }
+  claim result.total == slots.sum(slot => run_count(window, slot))
+  claim is_busiest(window, slots, result.busiest)
+
+  var runs = List<Runs?>(), total: i128 = 0, starts = List.filled(window.minutes(), 0)
+  for line, slot in slots {
+    invariant runs.size == line
+      and every above in 0..line { sums_up(window, slots[above], runs[above]) }
+    invariant total == slots[..line].sum(above => run_count(window, above))
+    invariant are_starts(window, slots[..line], starts)
+
+    found = count_runs(window, slot, edit starts)
+    total += found?.count else 0
+    runs.push(found)
+  }
+
+  Tally { runs, total, busiest: busiest(window, slots, starts) }
+}
+
+// `starts` says how many jobs start in each minute of the window.
+spec fn are_starts(window: Window, slots: [Slot], starts: [Int]) -> Bool {
+  starts.size == window.minutes() and every minute in 0..starts.size {
+    starts[minute] == starts_at(window, slots, window.first_instant() + minute)
+  }
+}
+
+// Also adds each run to `starts`, which has a count for each minute of the window.
+fn count_runs(window: Window, slot: Slot, edit starts: [Int]) -> Runs? {
   require starts.size == window.minutes()
+
+  claim terminates
+  claim sums_up(window, slot, result)
+  claim every minute in 0..starts.size {
+    starts[minute]
+      == (old starts)[minute] + Int(window.has_run(slot, window.first_instant() + minute))
+  }
+
+  var runs: Runs? = none, after = window.from.instant()
+  while window.run_after(slot, after) is some(run) {
+    invariant window.from.instant() <= after <= window.until.instant()
+    invariant (runs?.count else 0) == runs_before(window, slot, after + 1)
+    invariant if runs is some(found) {
+      window.is_run(slot, found.first)
+        and window.is_run(slot, found.last)
+        and found.last.instant() == after
+        and every instant: Int {
+          if window.has_run(slot, instant) { found.first.instant() <= instant }
+        }
+    } else {
+      after == window.from.instant()
+    }
+
+    invariant every minute in 0..starts.size {
+      starts[minute]
+        == (old starts)[minute] + Int(
+          window.first_instant() + minute <= after
+            and window.has_run(slot, window.first_instant() + minute)
+        )
+    }
+
+    decreases window.until.instant() - after
+
+    proof no_runs_between(window, slot, after + 1, run.instant())
+    starts[run.instant() - window.first_instant()] += 1
+    runs = Runs { count: (runs?.count else 0) + 1, first: runs?.first else run, last: run }
+    after = run.instant()
+  }
+
+  proof no_runs_between(window, slot, after + 1, window.until.instant() + 1)
+  runs
+}
+
+proof fn no_runs_between(window: Window, slot: Slot, from: Int, end: Int) {
+  require window.first_instant() <= from <= end
+  require every instant in from..end { not window.has_run(slot, instant) }
+  decreases end - from
+
+  claim runs_before(window, slot, end) == runs_before(window, slot, from)
+  claim runs_before(window, slot, end + 1)
+    == runs_before(window, slot, from) + Int(window.has_run(slot, end))
+
+  if from < end { no_runs_between(window, slot, from, end - 1) }
+}
+
+fn busiest(window: Window, slots: [Slot], starts: [Int]) -> Crowd? {
+  proved require are_starts(window, slots, starts)
+
+  claim is_busiest(window, slots, result)
 
   most = try starts.max()
   if most < 2 { return none }
   instant = window.first_instant() + try starts.find(most)
   var lines = List<Size>()
   for line, slot in slots {
+    invariant lines.size == starts_at(window, slots[..line], instant)
+    invariant every other: Size {
+      lines.has(other) == (other < line and window.has_run(slots[other], instant))
+    }
+
     if window.run_after(slot, instant - 1)?.instant() == instant { lines.push(line) }
   }
 

@@ -95,7 +95,7 @@ fn no_make_up(period: Period, slots: [Slot]) -> Text {
   if losers.is_empty() { "" } else { " No make-up for {named_lines(losers)}." }
 }
 
-fn print_totals(total: Int, busiest: Crowd?, add: fn([u8]) fails io.Error) {
+fn print_totals(total: i128, busiest: Crowd?, add: fn([u8]) fails io.Error) {
   add("\nRuns in all: {total}\n")
   if busiest is some(crowd) {
     add("Busiest minute: {dated(crowd.time)}, with {named_lines(crowd.lines)}\n")
