@@ -38,7 +38,7 @@ fn comes_before(a: Entry, b: Entry) -> Bool {
 }
 
 pub fn Agenda.new(window: Window, take slots: List<Slot>) -> Agenda {
-  claim result.window == window and result.slots == old slots
+  claim result.window == window and identical(result.slots, old slots)
   claim every line in 0..result.slots.size {
     every instant: Int {
       result.holds(line, instant) == window.has_run(result.slots[line], instant)
@@ -70,7 +70,7 @@ pub fn Agenda.new(window: Window, take slots: List<Slot>) -> Agenda {
 // Removes the earliest run that's left, if it's before `end`. In a minute, the jobs keep their
 // order.
 pub fn Agenda.pop_before(edit self, end: Instant) -> Entry? {
-  claim @window == old @window and @slots == old @slots
+  claim @window == old @window and identical(@slots, old @slots)
   claim if result is some(entry) {
     (old self).holds(entry.line, entry.time.instant())
       and @window.is_run(@slots[entry.line], entry.time)

@@ -83,8 +83,15 @@ fn prepare_report(options: Options) -> Report {
   Report { clock: local_clock, start, run_count: options.count else default_run_count }
 }
 
-// The window begins where the explanations would, and is on their clock.
 fn prepare_window(report: Report, until_text: Str) -> Window {
+  // It begins where the explanations would, and ends at the one instant that --until means.
+  claim if succeeds {
+    result.clock == report.clock
+      and result.from == report.start
+      and timestamp.parse(until_text) is some(stamp)
+      and report.clock.is_time_of(stamp, result.until)
+  }
+
   until = locate_time("--until", report.clock, parse_time("--until", until_text))
   if not window.is_allowed(report.start, until) {
     fail BadInput { message: "--until has to be from one minute to 366 days after --from" }
@@ -136,6 +143,17 @@ fn print_explanations(options: Options) -> Int {
 
 // Returns the number of lines that have mistakes.
 fn print_timeline(options: Options, until: Str) -> Int {
+  // The one timeline that's printed is of the whole input, in the window that was asked for.
+  claim if succeeds { Timeline.print.calls.size == 1 }
+  claim before Timeline.print(printed, lines, _) {
+    last prepare_report(given) returned prepared
+      and given == options
+      and last prepare_window(prepared, until) returned asked
+      and printed == Timeline { window: asked, fold_above: options.count }
+      and last read_crontab returned input
+      and lines == input.lines()
+  }
+
   timeline = Timeline {
     window: prepare_window(prepare_report(options), until),
     fold_above: options.count,

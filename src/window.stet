@@ -21,6 +21,8 @@ pub fn Window.minutes(self) -> Size { @until.instant() - @from.instant() }
 
 // The clock's periods that overlap the window, or hold its `from`.
 pub fn Window.periods(self) -> [Period] {
+  claim result.size > 0 and result[result.size - 1].end > @until.instant()
+
   proof @clock.periods_are_in_order()
   @clock.periods[@clock.period_index(@from.instant())..=@clock.period_index(@until.instant())]
 }
