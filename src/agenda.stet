@@ -47,12 +47,10 @@ pub fn Agenda.new(window: Window, take slots: List<Slot>) -> Agenda {
 
   var next = Heap<Entry>()
   for line, slot in slots {
-    invariant is_heap(next.items(), comes_before)
     invariant every entry in next.items() {
       entry.line < line and window.is_run(slots[entry.line], entry.time)
     }
 
-    invariant has_one_per_line(next.items())
     invariant every above in 0..line {
       every instant: Int {
         if window.has_run(slots[above], instant) { has_reached(next.items(), above, instant) }

@@ -63,9 +63,7 @@ pub fn Tally.of(window: Window, slots: [Slot]) -> Tally {
 
   var runs = List<Runs?>(), total: i128 = 0, starts = List.filled(window.minutes(), 0)
   for line, slot in slots {
-    invariant runs.size == line
-      and every above in 0..line { sums_up(window, slots[above], runs[above]) }
-    invariant total == slots[..line].sum(above => run_count(window, above))
+    // The prover finds this by itself, but it's why `busiest` can rely on `starts`.
     invariant are_starts(window, slots[..line], starts)
 
     found = count_runs(window, slot, edit starts)
@@ -96,7 +94,6 @@ fn count_runs(window: Window, slot: Slot, edit starts: [Int]) -> Runs? {
 
   var runs: Runs? = none, after = window.from.instant()
   while window.run_after(slot, after) is some(run) {
-    invariant window.from.instant() <= after <= window.until.instant()
     invariant (runs?.count else 0) == runs_before(window, slot, after + 1)
     invariant if runs is some(found) {
       window.is_run(slot, found.first)

@@ -125,7 +125,6 @@ fn Timeline.print_other_lines(
   report = Report { clock: @window.clock, start: @window.from, run_count: 0 }
   for line, text in lines {
     invariant mistakes >= 0 and (mistakes > 0) == (Report.explain returned false)
-    invariant every print_summary(line: above) returned _ { above < line }
     invariant every above in 0..line {
       if slots[above] is none {
         has_explained(above, lines[above])
