@@ -43,3 +43,23 @@ expect_count 1 'so it runs no job'
 awk 'BEGIN { for (n = 0; n < 200000; n++) printf "*/%d,", n % 100000 + 61; print "1 * * * *" }' > steps
 "$PROGRAM" steps --from 2027-01-01T00:00 > out
 expect_count 100000 'picks just one minute'
+
+# The longest window, with a job in every minute of it and 2,000 that each run daily.
+year() { "$PROGRAM" --from 2027-01-01T00:00 --until 2028-01-02T00:00 --changes changes "$@" > out; }
+awk 'BEGIN { print "* * * * * poll"; for (n = 0; n < 2000; n++) print n % 60, n % 23, "* * * job" }' > busy
+year busy
+expect_count 527040 '  Line 1: '
+expect_count 366 '  Line 2001: '
+expect_count 1 'Runs in all: 1259040'
+tail -n 2 out > totals
+
+# Folding all of them leaves the same totals.
+year busy -n 365
+expect_count 2000 '  366 in all'
+tail -n 2 out | cmp - totals
+
+# Nor does a timeline search beyond its window, for jobs that are dead or whose times are all skipped.
+awk 'BEGIN { for (n = 0; n < 20000; n++) print "* 2 14 3 *" }' | cat dead - | year
+expect_count 20000 'Never, since'
+expect_count 20000 'None in this window'
+expect_count 1 'No make-up for lines 20001, 20002, '
