@@ -2,7 +2,8 @@
 
 `cron-explain` reads a crontab. For each line it says in English when the job runs, rewrites the
 expression compactly, and lists the next runs and what each coming clock change does to them. It also
-points out impossible dates and steps that leave uneven gaps.
+points out impossible dates and steps that leave uneven gaps. With `--until`, it shows the whole file
+as one timeline instead.
 
 ## Running it
 Build it with `stet build -o tmp/cron-explain`, and then:
@@ -44,10 +45,43 @@ Build it with `stet build -o tmp/cron-explain`, and then:
   as in `2027-03-13T17:00Z`.
 - **`--changes`** names a file of clock changes, in order, such as `2027-03-14 02:00 -05:00 to -04:00`.
   Without one, the clock stays at the offset of `--from`, or at UTC if that has none.
-- **`-n`** is how many runs to list for each line, and is 5 by default.
+- **`-n`** is how many runs to list for each line, and is 5 by default. In a timeline it folds jobs.
 
 It exits with 1 if a line had a mistake, after explaining the rest, and with 2 if it couldn't use an
 option or a file. Warnings don't change the exit code.
+
+## One timeline for the whole file
+`--until` shows what starts when, and what starts together, in place of the explanations:
+
+    $ tmp/cron-explain examples/night --from '2027-03-13 22:00' --until '2027-03-14 06:00' \
+        --changes examples/new-york -n 5
+    Runs after Sat 2027-03-13 22:00 -05:00, up to Sun 2027-03-14 06:00 -04:00
+
+    Line 5: */5 * * * * poll
+      Runs     84 in all, from Sat 2027-03-13 22:05 -05:00 to Sun 2027-03-14 06:00 -04:00
+
+    Sun 2027-03-14 01:00 -05:00  Line 6: */30 1-2 * * * warm
+    Sun 2027-03-14 01:30 -05:00  Line 4: 30 1 * * * expire
+                                 Line 6: */30 1-2 * * * warm
+    Sun 2027-03-14 03:00 -04:00  Clock: 2027-03-14 02:00 becomes 03:00. No make-up for lines 5 and 6.
+                                 Line 1: 0 2 * * * dump  (makes up for 02:00)
+                                 Line 2: 30 2 * * * copy  (makes up for 02:30)
+                                 Line 3: 0 3 * * * vacuum
+
+    Runs in all: 90
+    Busiest minute: Sun 2027-03-14 03:00 -04:00, with lines 1, 2, 3 and 5
+
+The window is after `--from`, up to and including `--until`. That's read as `--from` is, on the same
+clock, and has to be from one minute to 366 days of 24 hours later.
+
+1. **Lines that get no entry** come first: mistakes, `@reboot`, settings with a warning, jobs that
+   don't run in the window, and *folded* jobs. `-n N` folds each job that has more than N runs into one
+   row. Without `-n`, none is folded.
+2. **The entries** are the other jobs' runs, in the order in which they really happen, and in file order
+   within a minute. Each clock change is an entry too, and names the jobs, folded or not, that don't
+   make up for a time that it skips.
+3. **The totals** count folded jobs too. The busiest minute is the earliest in which most jobs start,
+   and is left out if no two start together.
 
 ## A setting can't share a line with a job
 Cron takes all of `TZ=UTC 0 0 * * * backup` as a setting, so the backup never runs. Such a line is
@@ -84,14 +118,22 @@ So a `*` says more than which values match, and a rewrite won't turn `0-45/15 2`
   a jump makes a job run at a time that isn't its own.
 - *The list of runs.* Each is a real run after the start, at the time that the clock then shows.
   They're in order, with none left out, and there are `-n` of them unless there are no more.
+- *The timeline.* Its window ends at the one instant that `--until` means. Each job's entry is a real
+  run in that window, by the same rule as in the list of runs. They're in order, and in file order
+  within a minute. Every run is shown once, unless its job has more than `-n` of them. Such a job has
+  no entries, and one row with its true count and its first and last runs.
+- *The totals* are those of all the runs in the window, so folding can't change them. The busiest
+  minute is the earliest with the most jobs, names just those jobs, and is left out only if no two
+  start together.
 - *Dead schedules.* The test for one says so exactly when no minute in the years 0 to 9999 matches.
   That test always ends. So does the search for a run, and the work on the English, the rewrite, the
   warnings and the remarks.
 - *Warnings.* The list of a line's warnings never has the same one twice. That dropping a repeat
   loses no other warning is only tested.
 - *Bad lines.* Every line is explained in turn, whatever was wrong with those above it, unless output
-  is lost or the program panics. No index, contract or arithmetic in its own code can make it panic,
-  short of a count that outgrows 64 bits.
+  is lost or the program panics. A timeline likewise explains each line that isn't a valid job. No
+  index, contract or arithmetic in its own code can make it panic, short of a count that outgrows 64
+  bits.
 
 **Checked on every call:** a shorter spelling is read back, and is used only if it matches the
 original. It's proved that what comes out is no longer than the original's five fields, runs at
@@ -105,9 +147,11 @@ only tested. So is how short the rewrite gets, and it isn't always the shortest 
 - Which lines are comments or settings, and which settings look like jobs.
 - That an indented change isn't passed over.
 - Splitting a change's line into its time and its offsets, and that a good list of changes or a
-  well-formed `--from` is accepted.
-- Turning a run, a rewrite or a warning into a row, the order of the rows, the messages and the exit
-  codes.
+  well-formed `--from` or `--until` is accepted.
+- The limits on a window's length, and that a job with no run in it gets the right row.
+- That printing a timeline ends, and that its two checks that panic never fail.
+- Turning a run, a count, a rewrite or a warning into a row, the order of the other rows, the messages
+  and the exit codes.
 
 The proofs also take the standard library's word for the calendar, and for reading a date or a time
 of day.
@@ -116,6 +160,7 @@ of day.
 - *The English* is read back by a separate parser, and has to name just the times and dates that fire.
 - *The remarks on runs and the Clock rows* are compared with what a minute-by-minute model of a cron
   daemon does, on drawn clocks. The runs are compared with it too, and with the standard library's cron.
+- *A timeline's clock changes, remarks and layout* are compared with that model too, folded and not.
 - *Impossible dates and uneven steps* are compared with the dates and gaps of the runs that occur.
 - *The warning that a setting runs no job* is looked for where the expression follows a setting.
 
