@@ -18,6 +18,9 @@ None.
 11. The timeline has exactly the runs that the explanations would list in its window, in the order in
     which they happen. Each is shown once, or counted in its folded job.
 12. Folding never changes the totals.
+13. A Compact row is never longer than the schedule on its line, whether that's five fields or a
+    shorthand.
+14. Using a shorthand in a Compact row changes nothing else in the output.
 
 ## Other rules that a user would notice
 - A day field is unrestricted only if it begins with `*` and leaves nothing out, so `0 0 1-31 * mon`
@@ -28,8 +31,14 @@ None.
 - Sunday is 0 or 7, and may end a range, as in `fri-sun`. Any other backward range is a mistake, as
   are `?`, `L`, `W` and `#` in a field.
 - `5/15` means from 5 to the end of the field. A rewrite never introduces that form.
-- A rewrite keeps the original's spelling unless another is shorter, and keeps impossible dates.
-- A shorthand is rewritten as five fields. `@reboot` is described, and has no runs.
+- A five-field rewrite keeps the original's spelling unless another is shorter, and keeps impossible
+  dates.
+- A rewrite is `@hourly`, `@daily`, `@weekly`, `@monthly` or `@yearly` wherever one says the same as
+  the schedule. `@midnight` becomes `@daily`, and `@annually` becomes `@yearly`.
+- To say the same, it has to keep rule 2 and both readings of the day fields. So `0 0-23 * * *` isn't
+  `@hourly` and `*/60 0 * * *` isn't `@daily`, since a clock change tells them apart. Nor is
+  `0 0 */2 * 0-6` `@daily`, since Vixie cron runs it only on odd days.
+- `@reboot` is described, and has no rewrite and no runs.
 - A setting's name has only letters, digits and `_`, and doesn't begin with a digit. So `MY-VAR=1`
   and quoted names are mistakes, though Vixie cron takes them.
 - `CRON_TZ` isn't applied, and gets a warning. So does a command that looks like a sixth field.
