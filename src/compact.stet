@@ -2,14 +2,39 @@
 // is taken only if it fires just as the original does.
 import time { Date }
 import ./clock { Clock }
+import ./crontab { five_fields, shorthand }
 import ./field { Field }
 import ./runs { runs_at }
 import ./schedule { Schedule }
 import ./search { matches }
 import ./spelling { spellings }
 
-// Returns the expression itself if nothing shorter is found.
+// @midnight and @annually are only longer names for two of these.
+const shorthands: [Str; 5] = ["@hourly", "@daily", "@weekly", "@monthly", "@yearly"]
+
+// Returns a shorthand if one says the same as the expression, and otherwise five fields.
 pub fn rewrite(expression: Str) -> Text {
+  claim terminates
+  claim if succeeds { result.size <= expression.size }
+  claim if Schedule.parse(expression) returns original {
+    succeeds
+      and Schedule.parse(five_fields(result)) returns rewritten
+      and run_alike(rewritten, original)
+      and alike_to_vixie(rewritten, original)
+  }
+
+  original = Schedule.parse(expression)
+  for word in shorthands {
+    fields = shorthand(word) else panic("it's a known shorthand")
+    proposed = Schedule.parse(fields) catch _ { panic("a shorthand can always be read") }
+    if is_equivalent(proposed, original) { return word }
+  }
+
+  shorten_fields(expression)
+}
+
+// Returns the expression itself if nothing shorter is found.
+fn shorten_fields(expression: Str) -> Text {
   claim terminates
   claim if succeeds { result.size <= expression.size }
   claim if Schedule.parse(expression) returns original {

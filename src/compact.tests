@@ -7,7 +7,7 @@ test "shortens each field" {
 }
 
 test "what's no longer than its rewrite is left alone" {
-  expression = each("*/30 * * * *", "0,30 * * * *", "0 0 * * 7", "5/15 2 * * *", "0 0 30 2 *")
+  expression = each("*/30 * * * *", "0,30 * * * *", "0 1 * * 7", "5/15 2 * * *", "0 0 30 2 *")
   expect rewrite(expression) == expression
 }
 
@@ -18,14 +18,27 @@ test "a star isn't added or dropped if the day rule would change" {
 }
 
 test "a full day field beside a restricted one comes to every day" {
-  expect rewrite(each("0 0 1-31 * mon", "0 0 13 * 0-6")) == "0 0 * * *"
+  expect rewrite(each("0 0 1-31 * mon", "0 0 13 * 0-6")) == "@daily"
+  expect rewrite(each("0 1 1-31 * mon", "0 1 13 * 0-6")) == "0 1 * * *"
 }
 
 test "a star isn't added or dropped if a clock change would tell" {
   expect rewrite("0,15,30,45 2 * * *") == "0-45/15 2 * * *"
   expect rewrite("0 0-23 * * *") == "0 0-23 * * *"
   expect rewrite("*/60 2 * * *") == "*/60 2 * * *"
-  expect rewrite("*/60 0-23 * * *") == "0 * * * *"
+  expect rewrite("*/60 0-23 * * *") == "@hourly"
+  expect rewrite("*/60 0-23 * * 1") == "0 * * * 1"
+}
+
+test "a shorthand isn't used if a clock change would tell" {
+  expect rewrite("00 0-11,12-23 * * *") == "0 0-23 * * *"
+  expression = each("*/60 0 * * *", "0 */24 * * 0", "0 */24 1 * *", "*/60 0 1 1 *")
+  expect rewrite(expression) == expression
+}
+
+test "nor if Vixie cron would read the days differently" {
+  expression = each("0 0 */2 * 0-6", "0 0 1-31 * */2", "0 * */2 * 0-6")
+  expect rewrite(expression) == expression
 }
 
 // The library has its own parser, and reads the day fields as Vixie cron does.

@@ -18,7 +18,7 @@ pub data Setting {
 
 const blanks = ascii_set(" \t")
 
-table shorthand(word: Str) -> Str? {
+pub table shorthand(word: Str) -> Str? {
   "@hourly"                => "0 * * * *"
   "@daily" or "@midnight"  => "0 0 * * *"
   "@weekly"                => "0 0 * * 0"
@@ -26,6 +26,9 @@ table shorthand(word: Str) -> Str? {
   "@yearly" or "@annually" => "0 0 1 1 *"
   else                     => none
 }
+
+// The five fields that a schedule stands for, whichever way it's written.
+pub spec fn five_fields(written: Str) -> Str { shorthand(written) else written }
 
 pub fn Line.parse(line: Str) -> Line {
   // No job is mistaken for a comment or a setting, whatever its command holds.

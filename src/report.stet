@@ -63,7 +63,7 @@ fn Report.explain_job(self, job: Job, add: fn([u8]) fails io.Error) -> Bool {
   claim if succeeds and result { print_rewrite returned _ }
   claim before print_rewrite(text, _) {
     Schedule.parse(job.expression) returns original
-      and Schedule.parse(text) returns printed
+      and Schedule.parse(crontab.five_fields(text)) returns printed
       and compact.run_alike(printed, original)
   }
 
