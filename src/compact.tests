@@ -56,3 +56,66 @@ test "the standard library's cron can't tell a rewrite from its original" (drawn
     }
   }
 }
+
+// Ways to write a field that picks its lowest value, or all of its values.
+const zero: List<Text> = ["0", "00", "0-0", "0,0", "0/60", "0-5/6"]
+const first_day: List<Text> = ["1", "01", "1-1", "1/31", "*/31"]
+const january: List<Text> = ["1", "Jan", "jan-01", "1-6/6", "*/12"]
+const sunday: List<Text> = ["0", "7", "SUN", "0,7", "sun-sun", "0-7/7", "*/7"]
+const every_hour: List<Text> = ["*", "*/1", "*,5", "*/2,1/2"]
+const every_month: List<Text> = ["*", "*/1", "jan-dec", "1-6,7-12", "2/2,1/2"]
+
+// With a restricted day field beside it, a full one has to begin with a star.
+const unrestricted: List<Text> = ["*", "*/1", "*,3", "*/2,*"]
+
+// The last three fields of a job that runs every day.
+fn every_date() -> List<Text> {
+  combinations([["*", "*/1", "1-31", "1/1"], every_month, ["*", "0-6", "1-7", "mon-sun"]])
+    + combinations([["1-31", "3,*"], every_month, ["mon", "0"]])
+    + combinations([["1", "2-30/2"], every_month, ["0-7", "1,*"]])
+}
+
+fn combinations(fields: [List<Text>]) -> List<Text> {
+  var texts = copy fields[0]
+  for choices in fields[1..] {
+    texts = texts.flat_map(text => choices.map(choice => "{text} {choice}"))
+  }
+
+  texts
+}
+
+test "each way to spell a shorthand's schedule becomes that shorthand" {
+  midnight = combinations([zero, ["0", "00", "0/24"]])
+  spelled: List<(Str, List<Text>)> = [
+    ("@hourly", combinations([["0", "00", "*/60"], every_hour, every_date()])),
+    ("@hourly", combinations([["*/60"], ["0-23", "0/1", "5,*"], every_date()])),
+    ("@daily", combinations([midnight, every_date()])),
+    ("@weekly", combinations([midnight, unrestricted, every_month, sunday])),
+    ("@monthly", combinations([midnight, first_day, every_month, unrestricted])),
+    ("@yearly", combinations([midnight, first_day, january, unrestricted])),
+  ]
+
+  for (word, expressions) in spelled {
+    for expression in expressions {
+      expect (expression, rewrite(expression)) == (expression, word)
+    }
+  }
+}
+
+test "a shorthand's fields with one value more or less keep five fields" {
+  written = each("0 * * * *", "0 0 * * *", "0 0 * * 0", "0 0 1 * *", "0 0 1 1 *").words().list()
+  for position, (low, high) in [(0, 59), (0, 23), (1, 31), (1, 12), (0, 6)] {
+    values = List.filled_by(high - low + 1, at => "{low + at}")
+    for value in values {
+      if value == written[position] { continue }
+      var fields: List<Text> = written.map(field => "{field}")
+      fields[position] = if written[position] == "*" {
+        values.filter(other => other != value).join(",")
+      } else {
+        "{written[position]},{value}"
+      }
+
+      expect rewrite(fields.join(" ")).words().count() == 5
+    }
+  }
+}
