@@ -9,13 +9,13 @@ import ./schedule { Schedule }
 import ./search { matches }
 import ./spelling { spellings }
 
-// @midnight and @annually are only longer names for two of these.
-const shorthands: [Str; 5] = ["@hourly", "@daily", "@weekly", "@monthly", "@yearly"]
+// The shortest come first. @midnight and @annually are only longer names for two of these.
+const shorthands: [Str; 5] = ["@daily", "@hourly", "@weekly", "@yearly", "@monthly"]
 
 // Returns a shorthand if one says the same as the expression, and otherwise five fields.
 pub fn rewrite(expression: Str) -> Text {
   claim terminates
-  claim if succeeds { result.size <= expression.size }
+  claim if succeeds { is_no_longer(result, expression) }
   claim if Schedule.parse(expression) returns original {
     succeeds
       and Schedule.parse(five_fields(result)) returns rewritten
@@ -24,7 +24,9 @@ pub fn rewrite(expression: Str) -> Text {
   }
 
   original = Schedule.parse(expression)
-  for word in shorthands {
+  for at, word in shorthands {
+    invariant every tried in shorthands[..at] { shorthand(tried) != expression }
+
     fields = shorthand(word) else panic("it's a known shorthand")
     proposed = Schedule.parse(fields) catch _ { panic("a shorthand can always be read") }
     if is_equivalent(proposed, original) { return word }
@@ -61,6 +63,13 @@ fn shorten_fields(expression: Str) -> Text {
   best
 }
 
+// A line may have had the five fields themselves, or any shorthand for them.
+pub spec fn is_no_longer(text: Str, expression: Str) -> Bool {
+  text.size <= expression.size and every word: Str {
+    if shorthand(word) == expression { text.size <= word.size }
+  }
+}
+
 pub spec fn run_alike(a: Schedule, b: Schedule) -> Bool {
   every clock: Clock, instant: Int { runs_at(a, clock, instant) == runs_at(b, clock, instant) }
 }
@@ -84,6 +93,7 @@ pub spec fn vixie_runs_on(schedule: Schedule, date: Date) -> Bool {
 
 fn is_equivalent(a: Schedule, b: Schedule) -> Bool {
   claim if result { run_alike(a, b) and alike_to_vixie(a, b) }
+  claim if a == b { result }
 
   if a.follows_clock() != b.follows_clock() { return false }
   if a.minute.picks != b.minute.picks or a.hour.picks != b.hour.picks { return false }
@@ -101,6 +111,8 @@ fn has_same_dates(a: Schedule, b: Schedule) -> Bool {
   claim if result {
     every date: Date { vixie_runs_on(a, date) == vixie_runs_on(b, date) }
   }
+
+  claim if a == b { result }
 
   if a.month.picks != b.month.picks { return false }
   for day in 1..32 {

@@ -67,6 +67,8 @@ fn Report.explain_job(self, job: Job, add: fn([u8]) fails io.Error) -> Bool {
       and compact.run_alike(printed, original)
   }
 
+  claim before print_rewrite(text, _) { compact.is_no_longer(text, job.expression) }
+
   // Each run that's printed really happens after the start, and has the time that the clock shows.
   claim before print_run(run: run) {
     Schedule.parse(job.expression) returns schedule

@@ -202,3 +202,17 @@ test "a setting is shown just when a schedule comes after its first word" {
     )
   }
 }
+
+test "a line's shorthand is never rewritten as anything longer" {
+  (written, compact_row) = each(
+    ("@hourly", "@hourly"),
+    ("@daily", "@daily"),
+    ("@midnight", "@daily"),
+    ("@weekly", "@weekly"),
+    ("@monthly", "@monthly"),
+    ("@yearly", "@yearly"),
+    ("@annually", "@yearly"),
+  )
+
+  expect explanation("{written} run").contains("\n  Compact  {compact_row}\n")
+}
