@@ -9,8 +9,20 @@ import ./schedule { Schedule }
 import ./search { matches }
 import ./spelling { spellings }
 
+type Shorthand { word: Text, schedule: Schedule }
+  claim shorthand(@word) is some(fields)
+    and Schedule.parse(fields) returns parsed
+    and parsed == @schedule
+
+fn Shorthand.new(word: Str) -> Shorthand {
+  fields = shorthand(word) else panic("it's a known shorthand")
+  schedule = Schedule.parse(fields) catch _ { panic("a shorthand can always be read") }
+  Shorthand { word, schedule }
+}
+
 // The shortest come first. @midnight and @annually are only longer names for two of these.
-const shorthands: [Str; 5] = ["@daily", "@hourly", "@weekly", "@yearly", "@monthly"]
+const shorthands: List<Shorthand> =
+  ["@daily", "@hourly", "@weekly", "@yearly", "@monthly"].map(word => Shorthand(word))
 
 // Returns a shorthand if one says the same as the expression, and otherwise five fields.
 pub fn rewrite(expression: Str) -> Text {
@@ -24,29 +36,25 @@ pub fn rewrite(expression: Str) -> Text {
   }
 
   original = Schedule.parse(expression)
-  for at, word in shorthands {
-    invariant every tried in shorthands[..at] { shorthand(tried) != expression }
+  for at, proposed in shorthands {
+    invariant every tried in shorthands[..at] { shorthand(tried.word) != expression }
 
-    fields = shorthand(word) else panic("it's a known shorthand")
-    proposed = Schedule.parse(fields) catch _ { panic("a shorthand can always be read") }
-    if is_equivalent(proposed, original) { return word }
+    if is_equivalent(proposed.schedule, original) { return proposed.word }
   }
 
-  shorten_fields(expression)
+  shorten_fields(expression, original)
 }
 
 // Returns the expression itself if nothing shorter is found.
-fn shorten_fields(expression: Str) -> Text {
-  claim terminates
-  claim if succeeds { result.size <= expression.size }
-  claim if Schedule.parse(expression) returns original {
-    succeeds
-      and Schedule.parse(result) returns rewritten
-      and run_alike(rewritten, original)
-      and alike_to_vixie(rewritten, original)
-  }
+fn shorten_fields(expression: Str, original: Schedule) -> Text {
+  proved require Schedule.parse(expression) returns parsed and parsed == original
 
-  original = Schedule.parse(expression)
+  claim terminates
+  claim result.size <= expression.size
+  claim Schedule.parse(result) returns rewritten
+    and run_alike(rewritten, original)
+    and alike_to_vixie(rewritten, original)
+
   var best: Text = expression
   for proposal in proposals(original) {
     // This holds whatever is proposed, so the spellings need no proof of their own.
