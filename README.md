@@ -50,6 +50,22 @@ Build it with `stet build -o tmp/cron-explain`, and then:
 It exits with 1 if a line had a mistake, after explaining the rest, and with 2 if it couldn't use an
 option or a file. Warnings don't change the exit code.
 
+## A rewrite may be a shorthand
+Where a shorthand says the same as a job's schedule, the Compact row is that shorthand, however the
+fields are spelled. Any other job's row has five fields.
+
+| The job runs | Compact | For example, from |
+|-|-|-|
+| At minute 0 of every hour, every day | `@hourly` | `0 */1 * * *` |
+| At 00:00, every day | `@daily` | `0 0 * * mon-sun`, `@midnight` |
+| At 00:00, every Sunday | `@weekly` | `00 00 * * sun`, `0 0 * * 7` |
+| At 00:00, on the 1st of every month | `@monthly` | `0 0 1 1-6,7-12 *` |
+| At 00:00, on the 1st of January | `@yearly` | `0 0 01 JAN *`, `@annually` |
+
+A job keeps five fields if the shorthand could run at other times. `0 0-23 * * *` runs once in an hour
+that the clock repeats, where `@hourly` runs twice. `*/60 0 * * *` doesn't make up for a skipped
+midnight, as `@daily` does. And Vixie cron runs `0 0 */2 * 0-6` only on odd days.
+
 ## One timeline for the whole file
 `--until` shows what starts when, and what starts together, in place of the explanations:
 
@@ -135,15 +151,17 @@ So a `*` says more than which values match, and a rewrite won't turn `0-45/15 2`
   index, contract or arithmetic in its own code can make it panic, short of a count that outgrows 64
   bits.
 
-**Checked on every call:** a shorter spelling is read back, and is used only if it matches the
-original. It's proved that what comes out is no longer than the original's five fields, runs at
-exactly the same minutes on any clock, and keeps its meaning under Vixie cron's day rule too. The
-rewrite that's sent to be printed under a job is proved to run just when that job does. Making the
-rewrite has four checks that panic, such as that each spelling can be read. That they never fail is
-only tested. So is how short the rewrite gets, and it isn't always the shortest possible.
+**Checked on every call:** a shorthand or a shorter spelling is used only if it matches the original.
+It's proved that what comes out is no longer than the original's five fields or the shorthand that
+stood for them, runs at exactly the same minutes on any clock, and keeps its meaning under Vixie
+cron's day rule too. The rewrite that's sent to be printed under a job is proved to run just when that
+job does, and to be no longer than its schedule. Making the rewrite has four checks that panic, such
+as that each spelling can be read. That they never fail is only tested. So is that every spelling of a
+shorthand's schedule is recognized, and how short five fields get, which isn't always the shortest
+possible.
 
 **Where the proofs stop.** These are only tested:
-- Splitting a crontab's line into its five fields and its command, and the shorthands.
+- Splitting a crontab's line into its five fields and its command, and what each shorthand stands for.
 - Which lines are comments or settings, and which settings look like jobs.
 - That an indented change isn't passed over.
 - Splitting a change's line into its time and its offsets, and that a good list of changes or a
