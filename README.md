@@ -122,12 +122,13 @@ So a `*` says more than which values match, and a rewrite won't turn `0-45/15 2`
   a comment or a setting. A line that's taken as a setting gets no runs, and isn't counted as a
   mistake.
 - *The day rule.* When both the day of the month and the weekday are restricted, matching either one
-  is enough.
-- *The clock.* It makes each change that was read at its time, and otherwise moves on by a minute each
-  minute. No line of the list is passed over if its first character is a digit. With no changes, the
-  clock stays at the offset of `--from`, or at UTC.
+  is enough. A field is restricted unless it begins with `*` and leaves nothing out, so `1-31` is.
+- *The clock* makes each change that was read, at its time, and otherwise moves on a minute at a time.
+  No line of `--changes` is passed over if its first character is a digit. With no changes, the clock
+  stays at the offset of `--from`, or at UTC.
 - *The start.* If `--from` is accepted, it's read as the date, time and offset that it spells, and the
-  runs start from the one instant that this means. It's only called skipped or repeated if it is.
+  runs start from the one instant that this means. It's refused as a skipped or repeated time only if
+  it is one.
 - *Clock changes.* A job has fixed times exactly when neither its minute nor its hour begins with `*`.
   Such a job runs as soon as the clock first reaches or passes one of its times, and never at a time
   that the clock has already passed. Any other runs just when the clock shows one of its times. Only
@@ -141,35 +142,37 @@ So a `*` says more than which values match, and a rewrite won't turn `0-45/15 2`
 - *The totals* are those of all the runs in the window, so folding can't change them. The busiest
   minute is the earliest with the most jobs, names just those jobs, and is left out only if no two
   start together.
-- *Dead schedules.* The test for one says so exactly when no minute in the years 0 to 9999 matches.
-  That test always ends. So does the search for a run, and the work on the English, the rewrite, the
-  warnings and the remarks.
-- *Warnings.* The list of a line's warnings never has the same one twice. That dropping a repeat
-  loses no other warning is only tested.
-- *Bad lines.* Every line is explained in turn, whatever was wrong with those above it, unless output
-  is lost or the program panics. A timeline likewise explains each line that isn't a valid job. No
-  index, contract or arithmetic in its own code can make it panic, short of a count that outgrows 64
-  bits.
+- *Dead schedules.* A schedule is judged never to run exactly when no minute in the years 0 to 9999
+  matches it.
+- *No endless search.* The check for a dead schedule always ends. So do the search for a run, and the
+  work on the English, the rewrite, the warnings and the remarks.
+- *Warnings.* A line's warnings never include the same one twice.
+- *Bad lines.* A mistake on one line doesn't keep the program from going on to each of the others, in
+  the explanations or in a timeline. Lost output or a panic would.
+- *Panics.* Its own code can panic only at six checks, four in the rewrite and two in the timeline,
+  or if a count outgrows 64 bits.
 
-**Checked on every call:** a shorthand or a shorter spelling is used only if it matches the original.
-It's proved that what comes out is no longer than the original's five fields or the shorthand that
-stood for them, runs at exactly the same minutes on any clock, and keeps its meaning under Vixie
-cron's day rule too. The rewrite that's sent to be printed under a job is proved to run just when that
-job does, and to be no longer than its schedule. Making the rewrite has four checks that panic, such
-as that each spelling can be read. That they never fail is only tested. So is that every spelling of a
-shorthand's schedule is recognized, and how short five fields get, which isn't always the shortest
-possible.
+**Checked on every call:** a shorthand or a shorter spelling is compared with the original, and used
+only if it matches. From that, it's proved that:
+- A job's Compact row runs at exactly the same minutes as the job, on any clock.
+- The row is no longer than the job's five fields, or the shorthand that stood for them.
+- A rewrite keeps its meaning under Vixie cron's day rule too. That the row shows that very rewrite
+  is only tested.
 
 **Where the proofs stop.** These are only tested:
-- Splitting a crontab's line into its five fields and its command, and what each shorthand stands for.
-- Which lines are comments or settings, and which settings look like jobs.
-- That an indented change isn't passed over.
-- Splitting a change's line into its time and its offsets, and that a good list of changes or a
-  well-formed `--from` or `--until` is accepted.
-- The limits on a window's length, and that a job with no run in it gets the right row.
-- That printing a timeline ends, and that its two checks that panic never fail.
-- Turning a run, a count, a rewrite or a warning into a row, the order of the other rows, the messages
-  and the exit codes.
+- *Reading the crontab:* splitting a line into its five fields and its command, what each shorthand
+  stands for, which lines are comments or settings, and which settings look like jobs.
+- *Reading the options:* the command line itself, that a well-formed `--from` or `--until` is accepted,
+  and the limits on a window's length.
+- *Reading the changes:* splitting a line into its time and its offsets, that an indented change isn't
+  passed over, and that a good list is accepted.
+- *How compact a rewrite is:* that every spelling of a shorthand's schedule is recognized, and how
+  short five fields get, which isn't always the shortest possible.
+- *Printing:* the text of every row, the messages and the exit codes. Apart from runs, rewrites and
+  totals, that also goes for which rows appear and in what order. So it's only tested that a mistake
+  gets its Error row, a dead schedule its "Never", and a job with no run in the window the right row.
+- That dropping a repeated warning loses no other.
+- That the six checks never fail, and that printing a timeline ends.
 
 The proofs also take the standard library's word for the calendar, and for reading a date or a time
 of day.
