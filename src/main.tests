@@ -450,10 +450,17 @@ test "lines with no entry come first in a timeline, and a mistake doesn't stop i
       Means    Once, when cron starts.
 
     Line 6: 0 0 30 2 * close-books
+      Warning  February has no 30th.
       Runs     Never, since none of its dates exists.
 
     Line 7: 0 0 1 * * invoices
       Runs     None in this window.
+
+    Line 8: 0 9 13 * fri remind
+      Warning  The day of the month and the weekday are both restricted, so either one is enough.
+
+    Line 9: 0 9 13 * fri remind
+      Warning  The day of the month and the weekday are both restricted, so either one is enough.
 
     Fri 2027-01-08 09:00 +00:00  Line 8: 0 9 13 * fri remind
                                  Line 9: 0 9 13 * fri remind
@@ -824,5 +831,43 @@ test "a timeline shows each line as it was written" with scenarios {
     """
 
   options = "--from '2027-01-06 12:00' --until '2027-01-07 12:00'"
+  expect_result(input, CommandResult { stdout }, options)
+}
+
+test "a timeline shows the warnings of jobs with entries, folded jobs and idle ones"
+    with scenarios {
+  options = "--from '2027-01-06 12:00' --until '2027-01-07 12:00' -n 2"
+  input = """
+    0 0 */2 * mon d
+    0 6 * * * plain
+    */45 * * * * * poll
+    0 0 31 * * close
+    """
+
+  stdout = """
+    Runs after Wed 2027-01-06 12:00 +00:00, up to Thu 2027-01-07 12:00 +00:00
+
+    Line 1: 0 0 */2 * mon d
+      Warning  "*/2" by itself leaves uneven gaps: 2 days, but 1 or 2 where it starts again in the next month.
+      Warning  Either day field is enough here, but Vixie cron and cronie need both if one begins with *.
+
+    Line 3: */45 * * * * * poll
+      Warning  "*/45" leaves uneven gaps: 45 minutes, but 15 where it starts again in the next hour.
+      Warning  "*" looks like a sixth field, but cron takes it as the command.
+      Runs     48 in all, from Wed 2027-01-06 12:45 +00:00 to Thu 2027-01-07 12:00 +00:00
+
+    Line 4: 0 0 31 * * close
+      Warning  February has no 31st.
+      Warning  April, June, September and November have no 31st.
+      Runs     None in this window.
+
+    Thu 2027-01-07 00:00 +00:00  Line 1: 0 0 */2 * mon d
+    Thu 2027-01-07 06:00 +00:00  Line 2: 0 6 * * * plain
+
+    Runs in all: 50
+    Busiest minute: Thu 2027-01-07 00:00 +00:00, with lines 1 and 3
+
+    """
+
   expect_result(input, CommandResult { stdout }, options)
 }

@@ -50,6 +50,7 @@ test "a line with no run in the window is shown first, and says why" {
       Means    Once, when cron starts.
 
     Line 7: */7 0 30 2 * dead
+      Warning  February has no 30th.
       Runs     Never, since none of its dates exists.
 
     Line 8: 0 12 * * * just-before
