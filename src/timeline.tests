@@ -149,6 +149,28 @@ test "a limit of 0 folds every job that runs, and leaves the totals" {
     """
 }
 
+fn explanations_of(lines: [Str]) -> Text {
+  clock = clock_of(new_york_changes)
+  report = Report { clock, start: time_on(clock, "2027-01-06 12:00"), run_count: 0 }
+  var printed = ""
+  for index, line in lines {
+    _ = report.explain(index + 1, line, bytes => printed.add(bytes.utf8_lossy()))
+  }
+
+  printed
+}
+
+// Each Warning row, with the heading that it's under.
+fn warnings_in(printed: Str) -> List<(Text, Text)> {
+  var found = List<(Text, Text)>(), heading = ""
+  for line in printed.lines() {
+    if line.starts_with("Line ") { heading = line }
+    if line.starts_with("  Warning  ") { found.push((heading, line)) }
+  }
+
+  found
+}
+
 // A model of the timeline, from what a daemon did for each line. It covers ticks
 // `from + 1..=until`.
 data Night { lines: List<Text>, diaries: List<Diary>, jumps: List<Int>, from: Int, until: Int }
@@ -170,13 +192,16 @@ fn Night.expected(self, fold_above: Size?) -> Text {
   var folded = Set<Int>()
   for index, diary in @diaries {
     ran = @ticks().filter(at => diary.ran_at(at))
-    heading = "\nLine {index + 1}: {@lines[index]}\n  Runs     "
+    warned = warnings_in(explanations_of([@lines[index]])).map(((_, said)) => "{said}\n")
+    top = "\nLine {index + 1}: {@lines[index]}\n{warned.join("")}"
     if ran.is_empty() {
-      text.add("{heading}None in this window.\n")
+      text.add("{top}  Runs     None in this window.\n")
     } else if fold_above is some(limit) and ran.size > limit {
       (first, last) = (diary.time_at(ran[0]), diary.time_at(ran[ran.size - 1]))
-      text.add("{heading}{ran.size} in all, from {first} to {last}\n")
+      text.add("{top}  Runs     {ran.size} in all, from {first} to {last}\n")
       folded.add(index + 1)
+    } else if not warned.is_empty() {
+      text.add(top)
     }
   }
 
@@ -265,4 +290,31 @@ test "the timeline says what a daemon does, and folding leaves its totals alone"
     // One night can't tell a dead job from a rare one.
     expect printed.replace(never_runs, "None in this window.") == night.expected(fold_above)
   }
+}
+
+// What comes before a drawn expression decides which kind of line it's in.
+table Opening | text: Str {
+  job         | ""
+  six_fields  | "0 13 * * * "
+  mistake     | "60 "
+  shorthand   | "@hourly "
+  at_startup  | "@reboot "
+  comment     | "# "
+  setting     | "TZ=UTC "
+  time_zone   | "CRON_TZ="
+}
+
+type DrawnFile = List<(Opening, DrawnLine)> where it.size <= 6
+
+test "a line has the same warnings in a timeline as in the explanations" (
+  file: DrawnFile,
+  fold_above: Limit?,
+) {
+  input = file.map(((opening, line)) => "{opening.text}{line.expression().expression()}").join("\n")
+  mistakes = file.count(((opening, _)) => opening is :mistake)
+  printed = timeline_of(input, "2027-01-06 12:00", "2027-01-06 15:00", mistakes, fold_above)
+  expect warnings_in(printed) == warnings_in(explanations_of(input.lines()))
+
+  headings = printed.lines().filter(line => line.starts_with("Line "))
+  expect headings.all(heading => headings.count(other => other == heading) == 1)
 }
