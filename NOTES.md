@@ -21,6 +21,7 @@ None.
 13. A Compact row is never longer than the schedule on its line, whether that's five fields or a
     shorthand.
 14. Using a shorthand in a Compact row changes nothing else in the output.
+15. A line has the same warnings in a timeline as in the explanations.
 
 ## Other rules that a user would notice
 - A day field is unrestricted only if it begins with `*` and leaves nothing out, so `0 0 1-31 * mon`

@@ -90,9 +90,10 @@ midnight, as `@daily` does. And Vixie cron runs `0 0 */2 * 0-6` only on odd days
 The window is after `--from`, up to and including `--until`. That's read as `--from` is, on the same
 clock, and has to be from one minute to 366 days of 24 hours later.
 
-1. **Lines that get no entry** come first: mistakes, `@reboot`, settings with a warning, jobs that
-   don't run in the window, and *folded* jobs. `-n N` folds each job that has more than N runs into one
-   row. Without `-n`, none is folded.
+1. **Lines that have warnings, or get no entry,** come first, in file order. Each has the same warnings
+   as in the explanations. Mistakes and `@reboot` get no entry, and nor do jobs that don't run in the
+   window, or *folded* jobs. `-n N` folds each job that has more than N runs into one row. Without
+   `-n`, none is folded.
 2. **The entries** are the other jobs' runs, in the order in which they really happen, and in file order
    within a minute. Each clock change is an entry too, and names the jobs, folded or not, that don't
    make up for a time that it skips.
@@ -182,6 +183,7 @@ of day.
 - *The remarks on runs and the Clock rows* are compared with what a minute-by-minute model of a cron
   daemon does, on drawn clocks. The runs are compared with it too, and with the standard library's cron.
 - *A timeline's clock changes, remarks and layout* are compared with that model too, folded and not.
+- *A timeline's warnings* are compared with those in the explanations, for every kind of line.
 - *Impossible dates and uneven steps* are compared with the dates and gaps of the runs that occur.
 - *The warning that a setting runs no job* is looked for where the expression follows a setting.
 

@@ -37,7 +37,7 @@ pub fn Report.explain(self, line_number: Int, text: Str, add: fn([u8]) fails io.
   claim if Line.parse(text) is not :job(_) { print_run never called }
 
   line = Line.parse(text)
-  if line is not :ignored { add("\n{line_heading(line_number, text)}\n") }
+  if line is not :ignored { print_heading(line_number, text, [], add) }
 
   match line {
     :ignored => {}
@@ -138,6 +138,12 @@ fn Report.list_runs(self, schedule: Schedule, add: fn([u8]) fails io.Error) {
 
     print_run(label, latest, jumps.remark(schedule, @clock, latest), add)
   }
+}
+
+// Begins what's said of a line, with the warnings that come before its other rows.
+pub fn print_heading(line_number: Int, text: Str, warned: [Text], add: fn([u8]) fails io.Error) {
+  add("\n{line_heading(line_number, text)}\n")
+  for warning in warned { add(row("Warning", warning)) }
 }
 
 fn print_rewrite(text: Str, add: fn([u8]) fails io.Error) { add(row("Compact", text)) }

@@ -4,10 +4,11 @@ import ./agenda { Agenda, Entry }
 import ./clock { LocalTime, Period }
 import ./crontab { Line }
 import ./jumps
-import ./report { Report, dated, line_heading, never_runs, remarked, row }
+import ./report { Report, dated, line_heading, never_runs, print_heading, remarked, row }
 import ./schedule { Schedule }
 import ./search
 import ./tally { Crowd, Runs, Tally, is_busiest, run_count, sums_up }
+import ./warnings
 import ./window { Slot, Window }
 import ./words
 
@@ -111,7 +112,7 @@ fn slot_of(text: Str) -> Slot {
   Frozen.of(Schedule.parse(job.expression) catch _ { return none })
 }
 
-// Prints the lines that get no entry, and returns how many of them have mistakes.
+// Prints the lines that have warnings or get no entry, and returns how many of them have mistakes.
 fn Timeline.print_other_lines(
   self,
   lines: [Str],
@@ -133,9 +134,12 @@ fn Timeline.print_other_lines(
       }
     }
 
-    if slots[line] is some(schedule) {
+    if slots[line] is some(schedule) and Line.parse(text) is :job(job) {
+      warned = warnings.about(schedule, job.command)
       if not @has_entries(tally.runs[line]) {
-        print_summary(line, text, schedule, tally.runs[line], add)
+        print_summary(line, text, warned, schedule, tally.runs[line], add)
+      } else if not warned.is_empty() {
+        print_heading(line + 1, text, warned, add)
       }
     } else if not report.explain(line + 1, text, add) {
       mistakes += 1
@@ -148,6 +152,7 @@ fn Timeline.print_other_lines(
 fn print_summary(
   line: Size,
   text: Str,
+  warned: [Text],
   schedule: Schedule,
   runs: Runs?,
   add: fn([u8]) fails io.Error,
@@ -157,7 +162,8 @@ fn print_summary(
     none => if search.can_fire(schedule) { "None in this window." } else { never_runs }
   }
 
-  add("\n{line_heading(line + 1, text)}\n{row("Runs", summary)}")
+  print_heading(line + 1, text, warned, add)
+  add(row("Runs", summary))
 }
 
 fn Timeline.print_entries(
