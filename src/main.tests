@@ -2,10 +2,13 @@
 import server/scenarios { CommandResult, run_command }
 import ./examples { new_york_changes }
 
+const crlf_changes = "{new_york_changes}\n".replace("\n", "\r\n")
+
 fn with_tool(scene: fn()) {
   files: [(Str, [u8])] = [
     ("crontab", "# nightly\nMAILTO=root\n30 02 * jan-dec * backup\n"),
     ("new-york", new_york_changes),
+    ("crlf-changes", crlf_changes),
     ("bad-changes", "\n2027-03-14 02:00\n"),
   ]
 
@@ -866,6 +869,58 @@ test "a timeline shows the warnings of jobs with entries, folded jobs and idle o
 
     Runs in all: 50
     Busiest minute: Thu 2027-01-07 00:00 +00:00, with lines 1 and 3
+
+    """
+
+  expect_result(input, CommandResult { stdout }, options)
+}
+
+test "a list of changes that has run out is pointed out" with scenarios {
+  options = "--from '2028-03-11 12:00' --changes new-york -n 1"
+  input = "30 2 * * * backup\n"
+
+  stdout = """
+    Runs after Sat 2028-03-11 12:00 -05:00
+    Warning: the last clock change listed is at 2027-11-07 02:00, so these times assume that the clock stays at -05:00.
+
+    Line 1: 30 2 * * * backup
+      Means    At 02:30, every day.
+      Compact  30 2 * * *
+      Runs     Sun 2028-03-12 02:30 -05:00
+
+    """
+
+  expect_result(input, CommandResult { stdout }, options)
+}
+
+test "so it is in a timeline, from the very minute that its last change jumps to" with scenarios {
+  options = "--from '2027-11-07 01:00 -05:00' --until '2027-11-07 03:00' --changes new-york"
+  input = "30 2 * * * backup\n"
+
+  stdout = """
+    Runs after Sun 2027-11-07 01:00 -05:00, up to Sun 2027-11-07 03:00 -05:00
+    Warning: the last clock change listed is at 2027-11-07 02:00, so these times assume that the clock stays at -05:00.
+
+    Sun 2027-11-07 02:30 -05:00  Line 1: 30 2 * * * backup
+
+    Runs in all: 1
+
+    """
+
+  expect_result(input, CommandResult { stdout }, options)
+}
+
+test "a minute earlier it isn't, and both files may have CRLF" with scenarios {
+  options = "--from '2027-11-07 01:59 -04:00' --changes crlf-changes -n 1"
+  input = "# jobs\r\n30 2 * * * backup\r\n"
+
+  stdout = """
+    Runs after Sun 2027-11-07 01:59 -04:00
+
+    Line 2: 30 2 * * * backup
+      Means    At 02:30, every day.
+      Compact  30 2 * * *
+      Runs     Sun 2027-11-07 02:30 -05:00
 
     """
 
