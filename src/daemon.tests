@@ -98,6 +98,19 @@ pub fn Diary.jump_at(self, at: Int) -> Text {
   "{time.date(from)} {clock_face(from)} becomes {new_date}{clock_face(to)}."
 }
 
+// The line that follows a heading, if the clock has jumped by this tick and never does again.
+pub fn Diary.stale_warning_at(self, at: Int) -> Text {
+  for jump in reverse 1..@ticks.size {
+    from = @ticks[jump - 1].wall + 1m
+    if @ticks[jump].wall == from { continue }
+    if jump > at { break }
+    offset = @time_at(@ticks.size - 1).last_bytes(6)
+    return "Warning: the last clock change listed is at {time.date(from)} {clock_face(from)}, so these times assume that the clock stays at {offset}.\n"
+  }
+
+  ""
+}
+
 // Whether the clock skipped one of the job's times at this tick, and it was never started for it.
 pub fn Diary.lost_a_run_at(self, at: Int) -> Bool {
   skipped = due_times(@job, @ticks[at - 1].wall + 1m, @ticks[at].wall)

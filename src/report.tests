@@ -86,6 +86,7 @@ fn expect_rows_of_a_daemon(drawn: Drawn, changes: Changes, after_second: Bool, d
   (clock, line) = (clock_of(played.list), drawn.expression())
   start = time_on(clock, time.format(played.start + 1m * after))
   report = Report { clock, start, run_count: runs.size }
+  expect report.heading() == "Runs after {diary.time_at(after)}\n{diary.stale_warning_at(after)}"
   expect rows_labeled("Runs", report, line).filter(row => not row.starts_with("Never")) == runs
   expect rows_labeled("Clock", report, line) == jumps
   expect rows_labeled("Clock", Report { ..report, run_count: 0 }, line) == jumps
@@ -123,6 +124,13 @@ test "so they do for a start or a time that's at the very edge of a jump" {
       expect_rows_of_a_daemon(drawn, Changes { first, lead, second, pause: 0 }, false, delay)
     }
   }
+}
+
+test "a list of changes is stale from the minute that its last one jumps to" {
+  star = alone(Item { form: :star, a: 0, b: 0, step: 0 })
+  drawn = Drawn { fields: [star, star, star, star, star] }
+  changes = Changes { first: :spring, lead: 0, second: each(Jump.all), pause: 0 }
+  for delay in -1..=1 { expect_rows_of_a_daemon(drawn, changes, true, delay) }
 }
 
 test "a damaged line is explained or refused, without a panic" (at: u8, junk: Text) {

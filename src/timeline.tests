@@ -189,6 +189,7 @@ fn in_words(numbers: [Int]) -> Text {
 
 fn Night.expected(self, fold_above: Size?) -> Text {
   var text = "Runs after {@diaries[0].time_at(@from)}, up to {@diaries[0].time_at(@until)}\n"
+  text.add(@diaries[0].stale_warning_at(@from))
   var folded = Set<Int>()
   for index, diary in @diaries {
     ran = @ticks().filter(at => diary.ran_at(at))
