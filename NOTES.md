@@ -66,6 +66,8 @@ None.
   listed.
 - Changes have to be in order, each has to start from the offset that the last one ended with, and no
   two may skip or repeat the same time. `#` begins a comment there.
+- A change that jumps to the very minute of `--from` doesn't come after it. So if it's the last one,
+  the list is warned of as having run out.
 - A `--from` or `--until` without an offset is refused if the clock skips that time or shows it twice.
 - Both lose their seconds before the window is measured, so 12:00:59 to 12:01:00 is one minute. Its
   limit of 366 days is in real time, whatever the clock does.

@@ -44,7 +44,9 @@ Build it with `stet build -o tmp/cron-explain`, and then:
 - **`--from`** is the time to list runs after. It's a time on the local clock, unless it has an offset,
   as in `2027-03-13T17:00Z`.
 - **`--changes`** names a file of clock changes, in order, such as `2027-03-14 02:00 -05:00 to -04:00`.
-  Without one, the clock stays at the offset of `--from`, or at UTC if that has none.
+  Without one, the clock stays at the offset of `--from`, or at UTC if that has none. If the list has
+  changes and none comes after `--from`, a warning below the heading says which offset is assumed from
+  then on. Only `--from` is checked, so later runs can pass the list's end unremarked.
 - **`-n`** is how many runs to list for each line, and is 5 by default. In a timeline it folds jobs.
 
 It exits with 1 if a line had a mistake, after explaining the rest, and with 2 if it couldn't use an
@@ -183,6 +185,7 @@ of day.
 - *The remarks on runs and the Clock rows* are compared with what a minute-by-minute model of a cron
   daemon does, on drawn clocks. The runs are compared with it too, and with the standard library's cron.
 - *A timeline's clock changes, remarks and layout* are compared with that model too, folded and not.
+- *The warning that a list of changes has run out* is compared with that model too.
 - *A timeline's warnings* are compared with those in the explanations, for every kind of line.
 - *Impossible dates and uneven steps* are compared with the dates and gaps of the runs that occur.
 - *The warning that a setting runs no job* is looked for where the expression follows a setting.

@@ -17,7 +17,13 @@ pub const never_runs = "Never, since none of its dates exists."
 
 pub data Report { clock: Clock, start: LocalTime, run_count: Size }
 
-pub fn Report.heading(self) -> Text { "Runs after {dated(@start)}\n" }
+// A timeline's heading has an end too.
+pub fn Report.heading(self, until: LocalTime? = none) -> Text {
+  var text = "Runs after {dated(@start)}"
+  if until is some(end) { text.add(", up to {dated(end)}") }
+  if jumps.stale_warning(@clock, @start.instant()) is some(said) { text.add("\nWarning: {said}") }
+  text + "\n"
+}
 
 // Passes the line's explanation to `add`, a row at a time. Returns false if the line has a mistake.
 pub fn Report.explain(self, line_number: Int, text: Str, add: fn([u8]) fails io.Error) -> Bool {

@@ -24,6 +24,11 @@ fn Timeline.has_entries(self, runs: Runs?) -> Bool {
   if @fold_above is some(limit) { count <= limit } else { true }
 }
 
+// It gives the heading, and explains the lines that aren't valid jobs.
+fn Timeline.report(self) -> Report {
+  Report { clock: @window.clock, start: @window.from, run_count: 0 }
+}
+
 // Passes the timeline to `add`, a row at a time. Returns the number of lines that have mistakes.
 pub fn Timeline.print(self, lines: [Str], add: fn([u8]) fails io.Error) -> Int {
   // Each entry for a job is a real run in the window, and isn't also counted in a folded job.
@@ -79,7 +84,7 @@ pub fn Timeline.print(self, lines: [Str], add: fn([u8]) fails io.Error) -> Int {
 
   slots = lines.map(slot_of)
   tally = Tally.of(@window, slots)
-  add("Runs after {dated(@window.from)}, up to {dated(@window.until)}\n")
+  add(@report().heading(@window.until))
   mistakes = @print_other_lines(lines, slots, tally, add)
   @print_entries(lines, slots, tally, add)
   print_totals(tally.total, tally.busiest, add)
@@ -123,7 +128,7 @@ fn Timeline.print_other_lines(
   proved require slots.size == lines.size and tally.runs.size == lines.size
 
   var mistakes = 0
-  report = Report { clock: @window.clock, start: @window.from, run_count: 0 }
+  report = @report()
   for line, text in lines {
     invariant mistakes >= 0 and (mistakes > 0) == (Report.explain returned false)
     invariant every above in 0..line {

@@ -87,8 +87,14 @@ test "an entry shows its line as safely as a heading does" {
 }
 
 test "a window may end with the calendar" {
-  expect timeline_of("59 23 * * *", "9999-12-31 00:00", "9999-12-31 23:59")
-    .starts_with("\nFri 9999-12-31 23:59 -05:00  Line 1: 59 23 * * *\n")
+  expect timeline_of("59 23 * * *", "9999-12-31 00:00", "9999-12-31 23:59") == """
+    Warning: the last clock change listed is at 2027-11-07 02:00, so these times assume that the clock stays at -05:00.
+
+    Fri 9999-12-31 23:59 -05:00  Line 1: 59 23 * * *
+
+    Runs in all: 1
+
+    """
 }
 
 test "a change names the jobs whose skipped times are lost, and no others" {
