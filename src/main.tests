@@ -926,3 +926,46 @@ test "a minute earlier it isn't, and both files may have CRLF" with scenarios {
 
   expect_result(input, CommandResult { stdout }, options)
 }
+
+test "a rewrite brings in no step that would be warned of" with scenarios {
+  input = """
+    0 0 1 1,10 * a
+    0,25,50 * * * * b
+    0 0 * * 0,2,4,6 c
+    0 9,11,13,15,17 1 jan,apr,jul,oct * d
+    0-59/7 * 1 jan,oct * e
+    """
+
+  stdout = """
+    Runs after Wed 2027-01-06 12:00 +00:00
+
+    Line 1: 0 0 1 1,10 * a
+      Means    At 00:00, on the 1st of January and October.
+      Compact  0 0 1 1,10 *
+      Runs     Fri 2027-10-01 00:00 +00:00
+
+    Line 2: 0,25,50 * * * * b
+      Means    At minutes 0, 25 and 50 of every hour, every day.
+      Compact  0,25,50 * * * *
+      Runs     Wed 2027-01-06 12:25 +00:00
+
+    Line 3: 0 0 * * 0,2,4,6 c
+      Means    At 00:00, every Tuesday, Thursday, Saturday and Sunday.
+      Compact  0 0 * * 0,2,4,6
+      Runs     Thu 2027-01-07 00:00 +00:00
+
+    Line 4: 0 9,11,13,15,17 1 jan,apr,jul,oct * d
+      Means    Every 2 hours from 09:00 to 17:00, on the 1st of January, April, July and October.
+      Compact  0 9-17/2 1 */3 *
+      Runs     Thu 2027-04-01 09:00 +00:00
+
+    Line 5: 0-59/7 * 1 jan,oct * e
+      Means    At minutes 0, 7, 14, ..., 56 of every hour, on the 1st of January and October.
+      Compact  */7 * 1 1,10 *
+      Warning  "0-59/7" leaves uneven gaps: 7 minutes, but 4 where it starts again in the next hour.
+      Runs     Fri 2027-10-01 00:00 +00:00
+
+    """
+
+  expect_result(input, CommandResult { stdout })
+}
