@@ -3,7 +3,8 @@
 import time { Date }
 import ./clock { Clock }
 import ./crontab { five_fields, shorthand }
-import ./field { Field }
+import ./field { Field, Unit }
+import ./gaps { uneven_steps_in }
 import ./runs { runs_at }
 import ./schedule { Schedule }
 import ./search { matches }
@@ -33,6 +34,7 @@ pub fn rewrite(expression: Str) -> Text {
       and Schedule.parse(five_fields(result)) returns rewritten
       and run_alike(rewritten, original)
       and alike_to_vixie(rewritten, original)
+      and adds_no_step_warning(rewritten, original)
   }
 
   original = Schedule.parse(expression)
@@ -75,6 +77,13 @@ fn shorten_fields(expression: Str, original: Schedule) -> Text {
 pub spec fn is_no_longer(text: Str, expression: Str) -> Bool {
   text.size <= expression.size and every word: Str {
     if shorthand(word) == expression { text.size <= word.size }
+  }
+}
+
+// A field that gets no warning of its steps on the line gets none when the rewrite is pasted back.
+pub spec fn adds_no_step_warning(rewritten: Schedule, original: Schedule) -> Bool {
+  every unit: Unit {
+    if uneven_steps_in(original, unit).is_empty() { uneven_steps_in(rewritten, unit).is_empty() }
   }
 }
 

@@ -119,3 +119,52 @@ test "a shorthand's fields with one value more or less keep five fields" {
     }
   }
 }
+
+fn warned_units(written: Str) -> List<Unit> {
+  schedule = Schedule.parse(shorthand(written) else written)
+  Unit.all.filter(unit => not uneven_steps_in(schedule, unit).is_empty())
+}
+
+fn expect_no_new_warning(expression: Str) {
+  (rewritten, before) = (rewrite(expression), warned_units(expression))
+  added = warned_units(rewritten).filter(unit => not before.has(unit))
+  expect (expression, rewritten, added) == (expression, rewritten, [])
+}
+
+// A field that's written out as a list has no steps to be warned of.
+test "pasting a rewrite back brings no warning to a field that had none" (
+  drawn: Drawn,
+  is_listed: [Bool; 5],
+) {
+  var fields: List<Text> = drawn.expression().words().map(field => "{field}")
+  for position in 0..5 {
+    if is_listed[position] {
+      fields[position] = drawn.values(position).map(value => "{value}").join(",")
+    }
+  }
+
+  expect_no_new_warning(fields.join(" "))
+}
+
+// Never shortening anything would meet the claim.
+test "a list that a step picks still gets as short as the step, if that isn't warned of" {
+  unit = each(Unit.all)
+  for step in 2..=unit.high - unit.low {
+    values = List.filled_by((unit.high - unit.low) / step + 1, at => "{unit.low + at * step}")
+    (listed, stepped) = (among_stars(unit, values.join(",")), among_stars(unit, "*/{step}"))
+    expect_no_new_warning(listed)
+    if warned_units(stepped).is_empty() { expect rewrite(listed).size <= stepped.size }
+  }
+}
+
+fn among_stars(unit: Unit, text: Str) -> Text {
+  Unit.all.map(other => if other == unit { "{text}" } else { "*" }).join(" ")
+}
+
+test "a warning in one field lets none into another" {
+  expect rewrite("0-59/7 0,10,20 1,15,29 * *") == "*/7 0,10,20 1,15,29 * *"
+}
+
+test "an uneven step is still used where the job never has its odd gap" {
+  expect rewrite("0 0 1,15,29 1 *") == "0 0 */14 1 *"
+}

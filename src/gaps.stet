@@ -19,25 +19,24 @@ type Cycles {
 }
 
 pub fn uneven_steps(schedule: Schedule) -> List<Text> {
-  [schedule.minute, schedule.hour, schedule.day, schedule.month, schedule.weekday].flat_map(
-    field => uneven_steps_in(schedule, field)
-  )
+  Unit.all.flat_map(unit => uneven_steps_in(schedule, unit))
 }
 
-fn uneven_steps_in(schedule: Schedule, field: Field) -> List<Text> {
+pub fn uneven_steps_in(schedule: Schedule, unit: Unit) -> List<Text> {
+  field = schedule.field(unit)
   if field.terms.all(term => term.step == 1) { return [] }
-  cycles = cycles_of(schedule, field.unit)
+  cycles = cycles_of(schedule, unit)
 
   // Another item may fill the gap, as in `*/40,20`, and so may the other day field.
   if field.terms.size > 1 and is_evenly_spaced(field, cycles.lengths) { return [] }
-  shares_days = field.unit is :day | :weekday and schedule.either_day_is_enough()
+  shares_days = unit is :day | :weekday and schedule.either_day_is_enough()
   if shares_days and (schedule.day.has_every_value() or schedule.weekday.has_every_value()) {
     return []
   }
 
   job_may_differ =
-    field.terms.size > 1 or shares_days or (field.unit is :month and misses_a_month(schedule))
-  field.terms.filter_map(term => warning(field.unit, term, cycles, job_may_differ))
+    field.terms.size > 1 or shares_days or (unit is :month and misses_a_month(schedule))
+  field.terms.filter_map(term => warning(unit, term, cycles, job_may_differ))
 }
 
 fn cycles_of(schedule: Schedule, unit: Unit) -> Cycles {

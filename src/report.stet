@@ -71,6 +71,7 @@ fn Report.explain_job(self, job: Job, add: fn([u8]) fails io.Error) -> Bool {
     Schedule.parse(job.expression) returns original
       and Schedule.parse(crontab.five_fields(text)) returns printed
       and compact.run_alike(printed, original)
+      and compact.adds_no_step_warning(printed, original)
   }
 
   claim before print_rewrite(text, _) { compact.is_no_longer(text, job.expression) }

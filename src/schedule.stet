@@ -1,6 +1,6 @@
 // A five-field cron expression, and the dates and times of day that it matches.
 import time { Date }
-import ./field { Field, FieldError }
+import ./field { Field, FieldError, Unit }
 import ./notation
 
 pub data Schedule { minute: Field, hour: Field, day: Field, month: Field, weekday: Field }
@@ -47,6 +47,16 @@ pub fn Schedule.parse(expression: Str) -> Schedule {
     weekday: Field.parse(:weekday, weekday),
   } catch e {
     fail ParseError.bad_field(e)
+  }
+}
+
+pub fn Schedule.field(self, unit: Unit) -> read Field {
+  match unit {
+    :minute => @minute
+    :hour => @hour
+    :day => @day
+    :month => @month
+    :weekday => @weekday
   }
 }
 
