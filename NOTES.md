@@ -22,6 +22,7 @@ None.
     shorthand.
 14. Using a shorthand in a Compact row changes nothing else in the output.
 15. A line has the same warnings in a timeline as in the explanations.
+16. Pasting a Compact row back never brings a warning of steps to a field that had none.
 
 ## Other rules that a user would notice
 - A day field is unrestricted only if it begins with `*` and leaves nothing out, so `0 0 1-31 * mon`
@@ -32,8 +33,8 @@ None.
 - Sunday is 0 or 7, and may end a range, as in `fri-sun`. Any other backward range is a mistake, as
   are `?`, `L`, `W` and `#` in a field.
 - `5/15` means from 5 to the end of the field. A rewrite never introduces that form.
-- A five-field rewrite keeps the original's spelling unless another is shorter, and keeps impossible
-  dates.
+- A five-field rewrite keeps the original's spelling unless another is shorter and keeps rule 16. It
+  keeps impossible dates, unless the weekday makes the job run every day.
 - A rewrite is `@hourly`, `@daily`, `@weekly`, `@monthly` or `@yearly` wherever one says the same as
   the schedule. `@midnight` becomes `@daily`, and `@annually` becomes `@yearly`.
 - To say the same, it has to keep rule 2 and both readings of the day fields. So `0 0-23 * * *` isn't

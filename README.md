@@ -68,6 +68,11 @@ A job keeps five fields if the shorthand could run at other times. `0 0-23 * * *
 that the clock repeats, where `@hourly` runs twice. `*/60 0 * * *` doesn't make up for a skipped
 midnight, as `@daily` does. And Vixie cron runs `0 0 */2 * 0-6` only on odd days.
 
+## A rewrite brings no new warning of steps
+A field that gets no warning of its steps gets none when the Compact row is pasted back. So
+`0 0 1 1,10 *` stays as it is, though `*/9` picks the same months. `jan,apr,jul,oct` becomes `*/3`,
+which is even, and `0-59/7`, which is warned of already, becomes `*/7`.
+
 ## One timeline for the whole file
 `--until` shows what starts when, and what starts together, in place of the explanations:
 
@@ -156,9 +161,11 @@ So a `*` says more than which values match, and a rewrite won't turn `0-45/15 2`
   or if a count outgrows 64 bits.
 
 **Checked on every call:** a shorthand or a shorter spelling is compared with the original, and used
-only if it matches. From that, it's proved that:
+only if it matches and adds no warning of steps. From that, it's proved that:
 - A job's Compact row runs at exactly the same minutes as the job, on any clock.
 - The row is no longer than the job's five fields, or the shorthand that stood for them.
+- Read back, the row has no step to be warned of in a field that had none. Which steps are warned of
+  is only tested.
 - A rewrite keeps its meaning under Vixie cron's day rule too. That the row shows that very rewrite
   is only tested.
 

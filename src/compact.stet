@@ -1,5 +1,5 @@
 // Rewrites an expression in fewer characters. Spellings are only proposals: each is read back, and
-// is taken only if it fires just as the original does.
+// is taken only if it fires just as the original does, and earns no warning of its own.
 import time { Date }
 import ./clock { Clock }
 import ./crontab { five_fields, shorthand }
@@ -41,7 +41,7 @@ pub fn rewrite(expression: Str) -> Text {
   for at, proposed in shorthands {
     invariant every tried in shorthands[..at] { shorthand(tried.word) != expression }
 
-    if is_equivalent(proposed.schedule, original) { return proposed.word }
+    if can_replace(proposed.schedule, original) { return proposed.word }
   }
 
   shorten_fields(expression, original)
@@ -56,6 +56,7 @@ fn shorten_fields(expression: Str, original: Schedule) -> Text {
   claim Schedule.parse(result) returns rewritten
     and run_alike(rewritten, original)
     and alike_to_vixie(rewritten, original)
+    and adds_no_step_warning(rewritten, original)
 
   var best: Text = expression
   for proposal in proposals(original) {
@@ -63,11 +64,12 @@ fn shorten_fields(expression: Str, original: Schedule) -> Text {
     invariant Schedule.parse(best) returns kept
       and run_alike(kept, original)
       and alike_to_vixie(kept, original)
+      and adds_no_step_warning(kept, original)
 
     candidate = proposal.applied_to(best)
     if candidate.size >= best.size { continue }
     proposed = Schedule.parse(candidate) catch _ { panic("a spelling can always be read") }
-    if is_equivalent(proposed, original) { best = candidate }
+    if can_replace(proposed, original) { best = candidate }
   }
 
   best
@@ -106,6 +108,15 @@ pub spec fn vixie_runs_on(schedule: Schedule, date: Date) -> Bool {
   has_star = schedule.day.text.bytes.first() == '*' or schedule.weekday.text.bytes.first() == '*'
   schedule.month.has(date.month)
     and if has_star { on_day and on_weekday } else { on_day or on_weekday }
+}
+
+fn can_replace(proposed: Schedule, original: Schedule) -> Bool {
+  is_equivalent(proposed, original)
+    and not Unit.all.any(unit => is_warned_of(proposed, unit) and not is_warned_of(original, unit))
+}
+
+fn is_warned_of(schedule: Schedule, unit: Unit) -> Bool {
+  not uneven_steps_in(schedule, unit).is_empty()
 }
 
 fn is_equivalent(a: Schedule, b: Schedule) -> Bool {

@@ -12,8 +12,8 @@ test "what's no longer than its rewrite is left alone" {
 }
 
 test "a star isn't added or dropped if the day rule would change" {
-  expect rewrite("0 0 1,11,21,31 * *") == "0 0 */10 * *"
-  expect rewrite("0 0 1,11,21,31 * mon") == "0 0 1-31/10 * 1"
+  expect rewrite("0 0 1,11,21,31 1 *") == "0 0 */10 1 *"
+  expect rewrite("0 0 1,11,21,31 1 mon") == "0 0 1-31/10 1 1"
   expect rewrite("0 0 */31 * mon") == "0 0 */31 * 1"
 }
 
@@ -161,8 +161,13 @@ fn among_stars(unit: Unit, text: Str) -> Text {
   Unit.all.map(other => if other == unit { "{text}" } else { "*" }).join(" ")
 }
 
+test "a list isn't turned into an uneven step, with a star or without" {
+  expect rewrite("0 0 1,11,21,31 * *") == "0 0 1,11,21,31 * *"
+  expect rewrite("0 0 1,11,21,31 * mon") == "0 0 1,11,21,31 * 1"
+}
+
 test "a warning in one field lets none into another" {
-  expect rewrite("0-59/7 0,10,20 1,15,29 * *") == "*/7 0,10,20 1,15,29 * *"
+  expect rewrite("*/07 0,10,20 1,15,29 * *") == "*/7 0,10,20 1,15,29 * *"
 }
 
 test "an uneven step is still used where the job never has its odd gap" {
