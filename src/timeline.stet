@@ -126,6 +126,9 @@ fn Timeline.print_other_lines(
   add: fn([u8]) fails io.Error,
 ) -> Int {
   proved require slots.size == lines.size and tally.runs.size == lines.size
+  proved require every line in 0..lines.size {
+    slots[line] is none or Line.parse(lines[line]) is :job(_)
+  }
 
   var mistakes = 0
   report = @report()
