@@ -969,3 +969,54 @@ test "a rewrite brings in no step that would be warned of" with scenarios {
 
   expect_result(input, CommandResult { stdout })
 }
+
+test "another scheduler's sixth field is pointed out, and a real command isn't" with scenarios {
+  input = """
+    0 0 12 * * 5L cmd
+    0 0 12 * * MON#1 cmd
+    0 0 12 * * 2027-2029 cmd
+    0 0 12 * * 7z a old.7z old
+    0 0 12 * * monit reload
+    0 0 12 * * /1/2
+    """
+
+  stdout = """
+    Runs after Wed 2027-01-06 12:00 +00:00
+
+    Line 1: 0 0 12 * * 5L cmd
+      Means    At 00:00, on the 12th of every month.
+      Compact  0 0 12 * *
+      Warning  "5L" looks like a sixth field, but cron takes it as the command.
+      Runs     Tue 2027-01-12 00:00 +00:00
+
+    Line 2: 0 0 12 * * MON#1 cmd
+      Means    At 00:00, on the 12th of every month.
+      Compact  0 0 12 * *
+      Warning  "MON#1" looks like a sixth field, but cron takes it as the command.
+      Runs     Tue 2027-01-12 00:00 +00:00
+
+    Line 3: 0 0 12 * * 2027-2029 cmd
+      Means    At 00:00, on the 12th of every month.
+      Compact  0 0 12 * *
+      Warning  "2027-2029" looks like a sixth field, but cron takes it as the command.
+      Runs     Tue 2027-01-12 00:00 +00:00
+
+    Line 4: 0 0 12 * * 7z a old.7z old
+      Means    At 00:00, on the 12th of every month.
+      Compact  0 0 12 * *
+      Runs     Tue 2027-01-12 00:00 +00:00
+
+    Line 5: 0 0 12 * * monit reload
+      Means    At 00:00, on the 12th of every month.
+      Compact  0 0 12 * *
+      Runs     Tue 2027-01-12 00:00 +00:00
+
+    Line 6: 0 0 12 * * /1/2
+      Means    At 00:00, on the 12th of every month.
+      Compact  0 0 12 * *
+      Runs     Tue 2027-01-12 00:00 +00:00
+
+    """
+
+  expect_result(input, CommandResult { stdout })
+}
