@@ -45,6 +45,30 @@ test "a sixth field is pointed out" {
   expect warned("0 0 12 * *", each("monitor 5", "/bin/true")) == ""
 }
 
+const openers: List<Text> = [
+  "0", "59", "18446744073709551616", "*", "?", "L", "sun", "MON", "Tue", "wEd", "thU", "FRi", "SaT",
+]
+
+const joiners: List<Text> = [",", "-", "/", "#"]
+const strangers: List<Text> = ["l", "W", "mo", "day", "jan", ".", "+", "é"]
+
+test "a word is a sixth field just when it's made of a field's pieces, and opens like one" {
+  (schedule, pieces) = (Schedule.parse("0 0 12 * *"), openers + joiners + strangers)
+  for first in pieces {
+    for second in pieces + [""] {
+      for third in pieces + [""] {
+        word = "{first}{second}{third}"
+        var expected = List<Text>()
+        if openers.has(first) and not strangers.has(second) and not strangers.has(third) {
+          expected.push("\"{word}\" looks like a sixth field, but cron takes it as the command.")
+        }
+
+        expect about(schedule, "{word}\trun 5") == expected
+      }
+    }
+  }
+}
+
 // The months and days on which a job with these two fields runs in the year.
 fn dates_run_in(year: Int, days: Str, months: Str) -> Set<(Int, Int)> {
   Set.of(runs_between("0 0 {days} {months} *", new_year(year), new_year(year + 1)).map(reading => {
