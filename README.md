@@ -114,6 +114,12 @@ and any blanks, doesn't begin with `"` or `'`, and has a valid five-field expres
 shorthand somewhere after its first word. Other settings are passed over, apart from `CRON_TZ`. So
 nothing is said of `TZ="UTC" 0 0 * * * backup`, or of `TZ= @daily backup`.
 
+## A sixth field is taken as the command
+`0 0 12 * * 5L cmd` runs at noon in a scheduler that puts seconds first, but cron runs `5L cmd` at
+midnight on the 12th. Such a line gets a warning only if the command's first word is made of digits,
+three-letter weekday names in any case, capital `L` and the signs `* ? , - / #`, and doesn't begin
+with one of `, - / #`. So `?`, `MON#1` and `2027-2029` get one, and `5l`, `15W` and `Monday` don't.
+
 ## When the clock changes
 | The job | A time that's skipped | A time that's repeated |
 |-|-|-|
@@ -196,5 +202,6 @@ of day.
 - *A timeline's warnings* are compared with those in the explanations, for every kind of line.
 - *Impossible dates and uneven steps* are compared with the dates and gaps of the runs that occur.
 - *The warning that a setting runs no job* is looked for where the expression follows a setting.
+- *The warning of a sixth field* is looked for on words made of allowed pieces and near misses.
 
 The other warnings are tested on examples alone.

@@ -1,7 +1,7 @@
 // Points out the parts of a line that probably don't do what their author meant.
 import time
 import ./crontab { Setting }
-import ./field { Field }
+import ./field { weekday_names }
 import ./gaps
 import ./schedule { Schedule }
 import ./words { listed, month_name, ordinal }
@@ -50,12 +50,19 @@ fn day_rule(schedule: Schedule) -> Str? {
   }
 }
 
+const field_chars = ascii_set("0123456789L*?,-/#")
+
 // Some schedulers put seconds first, which moves their weekday here, and some put a year last.
 fn sixth_field(command: Str) -> Str? {
   word = try command.words().first()
-  if word == "?" or word.parse_digits(10) is not none { return word }
-  _ = Field.parse(:weekday, word) catch _ { return none }
-  word
+  if word.get(0) is some(',' | '-' | '/' | '#') { return none }
+  if word.split_in(field_chars).all(is_only_weekday_names) { word } else { none }
+}
+
+fn is_only_weekday_names(text: Str) -> Bool {
+  text.bytes.chunks(3).all(letters => {
+    weekday_names.any(name => letters.equals_no_case_ascii(name.first_bytes(3)))
+  })
 }
 
 const leap_year = 2000
