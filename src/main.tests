@@ -4,11 +4,15 @@ import ./examples { new_york_changes }
 
 const crlf_changes = "{new_york_changes}\n".replace("\n", "\r\n")
 
+const cr_changes =
+  "# New York\r2027-03-14 02:00 -05:00 to -04:00\r2027-11-07 02:00 -04:00 to -05:00\r"
+
 fn with_tool(scene: fn()) {
   files: [(Str, [u8])] = [
     ("crontab", "# nightly\nMAILTO=root\n30 02 * jan-dec * backup\n"),
     ("new-york", new_york_changes),
     ("crlf-changes", crlf_changes),
+    ("cr-changes", cr_changes),
     ("bad-changes", "\n2027-03-14 02:00\n"),
   ]
 
@@ -1019,4 +1023,36 @@ test "another scheduler's sixth field is pointed out, and a real command isn't" 
     """
 
   expect_result(input, CommandResult { stdout })
+}
+
+test "a line with a carriage return inside it is shown, even a comment or a setting"
+    with scenarios {
+  input =
+    "# jobs\r0 0 * * * backup\r\nMAILTO=ops\r5 0 * * * tidy\n30 6 * * * dump\r0 7 * * * copy\r"
+
+  stdout = """
+    Runs after Wed 2027-01-06 12:00 +00:00
+
+    Line 1: # jobs\u{FFFD}0 0 * * * backup
+      Warning  Cron doesn't end a line at a carriage return, so this is all one line.
+
+    Line 2: MAILTO=ops\u{FFFD}5 0 * * * tidy
+      Warning  Cron doesn't end a line at a carriage return, so this is all one line.
+      Warning  Cron takes this whole line as a setting, so it runs no job.
+
+    Line 3: 30 6 * * * dump\u{FFFD}0 7 * * * copy
+      Warning  Cron doesn't end a line at a carriage return, so this is all one line.
+      Means    At 06:30, every day.
+      Compact  30 6 * * *
+      Runs     Thu 2027-01-07 06:30 +00:00
+
+    """
+
+  expect_result(input, CommandResult { stdout })
+}
+
+test "such a line is refused in a list of changes" with scenarios {
+  options = "--from '2027-03-13 12:00' --changes cr-changes"
+  stderr = "cron-explain: --changes, line 1: this has a carriage return inside it, but only a line feed ends a line\n"
+  expect_result("30 2 * * * backup\n", CommandResult { exit_code: 2, stderr }, options)
 }
