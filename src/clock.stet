@@ -125,6 +125,11 @@ pub fn Clock.parse(text: Str) -> Clock? {
 
   claim if succeeds and result is some(clock) { clock.follows(text.lines()) }
 
+  // Those lines hide no others, as they would if only carriage returns came between them.
+  claim if succeeds {
+    every line in text.lines() { not line.trim().has('\r') }
+  }
+
   var periods = List<Period>()
   lines = text.lines()
   for index, line in lines {

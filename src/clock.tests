@@ -43,6 +43,20 @@ test "a bad change is refused, with its line" {
   panic("it was accepted")
 }
 
+test "however a list's lines end, it's read in full or refused where two are joined" {
+  lines = new_york_changes.lines().filter(line => not line.is_empty())
+  endings: List<Str> = lines.map(_ => each("\n", "\r\n", "\r \t\r\n\r", "\r", " \r\r"))
+  var text = ""
+  for at, line in lines { text.add(line + endings[at]) }
+  joined_at = endings[..lines.size - 1].find_where(ending => not ending.has('\n'))
+  parsed = Clock.parse(text) catch e {
+    expect joined_at == e.line_number - 1
+    return
+  }
+
+  expect joined_at is none and parsed == clock_of(new_york_changes)
+}
+
 test "any changes are accepted or refused without a panic" (
   first: Offset,
   changes: List<(Reading, Offset)>,

@@ -144,12 +144,18 @@ test "a damaged line is explained or refused, without a panic" (at: u8, junk: Te
 const no_job = "  Warning  Cron takes this whole line as a setting, so it runs no job.\n"
 const other_zone = "  Warning  This time zone isn't applied to the runs listed below.\n"
 
-// All that's printed for a line, which mustn't count as a mistake.
-fn explanation(line: Str) -> Text {
+// Whether the line is free of mistakes, and all that's printed for it.
+fn outcome(line: Str) -> (Bool, Text) {
   clock = Clock.steady(0)
   report = Report { clock, start: time_on(clock, "2027-01-06 12:00"), run_count: 1 }
   var printed = ""
-  expect report.explain(1, line, bytes => printed.add(bytes.utf8_lossy()))
+  is_good = report.explain(1, line, bytes => printed.add(bytes.utf8_lossy()))
+  (is_good, printed)
+}
+
+fn explanation(line: Str) -> Text {
+  (is_good, printed) = outcome(line)
+  expect is_good
   printed
 }
 
@@ -223,4 +229,32 @@ test "a line's shorthand is never rewritten as anything longer" {
   )
 
   expect explanation("{written} run").contains("\n  Compact  {compact_row}\n")
+}
+
+const one_line =
+  "  Warning  Cron doesn't end a line at a carriage return, so this is all one line.\n"
+
+// A form feed is read and shown just as a carriage return is, but nobody takes it for a line's end.
+test "a carriage return inside any line adds a first row, and changes nothing else" {
+  line = each(
+    "",
+    "# 0 0 * * * off",
+    "MAILTO=ops",
+    "CRON_TZ=UTC @daily tidy",
+    "@reboot agent",
+    "@often poll",
+    "@daily tidy",
+    "61 * * * * broken",
+    "*/7 * 31 * mon 5L run",
+  )
+
+  padded = " \t{line}\t "
+  for at in 0..=padded.size {
+    twin = "{padded[..at]}\u{C}{padded[at..]}"
+    (is_good, usual) = outcome(twin)
+    heading = "\nLine 1: {twin.trim().replace("\u{C}", "\u{FFFD}")}\n"
+    is_inside = 2 < at < padded.size - 2
+    expected = if is_inside { heading + one_line + usual.trim_prefix(heading) } else { usual }
+    expect outcome(twin.replace("\u{C}", "\r")) == (is_good, expected)
+  }
 }

@@ -311,14 +311,20 @@ table Opening | text: Str {
   time_zone   | "CRON_TZ="
 }
 
-type DrawnFile = List<(Opening, DrawnLine)> where it.size <= 6
+data FileLine { opening: Opening, fields: DrawnLine, has_return: Bool }
+type DrawnFile = List<FileLine> where it.size <= 6
+
+fn FileLine.text(self) -> Text {
+  command = if @has_return { " dump\r@daily copy" } else { "" }
+  "{@opening.text}{@fields.expression().expression()}{command}"
+}
 
 test "a line has the same warnings in a timeline as in the explanations" (
   file: DrawnFile,
   fold_above: Limit?,
 ) {
-  input = file.map(((opening, line)) => "{opening.text}{line.expression().expression()}").join("\n")
-  mistakes = file.count(((opening, _)) => opening is :mistake)
+  input = file.map(line => line.text()).join("\n")
+  mistakes = file.count(line => line.opening is :mistake)
   printed = timeline_of(input, "2027-01-06 12:00", "2027-01-06 15:00", mistakes, fold_above)
   expect warnings_in(printed) == warnings_in(explanations_of(input.lines()))
 
