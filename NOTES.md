@@ -44,6 +44,10 @@ None.
 - A setting's name has only letters, digits and `_`, and doesn't begin with a digit. So `MY-VAR=1`
   and quoted names are mistakes, though Vixie cron takes them.
 - `CRON_TZ` isn't applied, and gets a warning. So does a command that looks like a sixth field.
+- The first word after a shorthand such as `@daily` is judged as a sixth field too, but not after
+  `@reboot`.
+- The white space that's set aside at a line's ends, before a carriage return is looked for, is
+  spaces, tabs, form feeds and carriage returns.
 - A `CRON_TZ` line that also looks like a job is warned of its time zone first.
 - A step's odd gap counts only where the job carries on into the next hour, day or month. So
   `*/45 9-10` is uneven, and `*/45 9` isn't. A step that picks just one value is reported in any case,

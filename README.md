@@ -120,6 +120,12 @@ midnight on the 12th. Such a line gets a warning only if the command's first wor
 three-letter weekday names in any case, capital `L` and the signs `* ? , - / #`, and doesn't begin
 with one of `, - / #`. So `?`, `MON#1` and `2027-2029` get one, and `5l`, `15W` and `Monday` don't.
 
+## A carriage return doesn't end a line
+Lines may end in LF or CRLF, in both files. A line that has a carriage return inside it, once white
+space at its ends is set aside, is still one line to cron. It's shown with a warning as its first row,
+even if it's a comment or a setting, and is otherwise read as usual. In `--changes`, such a line is
+refused.
+
 ## When the clock changes
 | The job | A time that's skipped | A time that's repeated |
 |-|-|-|
@@ -138,8 +144,9 @@ So a `*` says more than which values match, and a rewrite won't turn `0-45/15 2`
 - *The day rule.* When both the day of the month and the weekday are restricted, matching either one
   is enough. A field is restricted unless it begins with `*` and leaves nothing out, so `1-31` is.
 - *The clock* makes each change that was read, at its time, and otherwise moves on a minute at a time.
-  No line of `--changes` is passed over if its first character is a digit. With no changes, the clock
-  stays at the offset of `--from`, or at UTC.
+  No line of `--changes` is passed over if its first character is a digit, and no list is accepted if a
+  line has a carriage return inside it. With no changes, the clock stays at the offset of `--from`, or
+  at UTC.
 - *The start.* If `--from` is accepted, it's read as the date, time and offset that it spells, and the
   runs start from the one instant that this means. It's refused as a skipped or repeated time only if
   it is one.
@@ -160,7 +167,8 @@ So a `*` says more than which values match, and a rewrite won't turn `0-45/15 2`
   matches it.
 - *No endless search.* The check for a dead schedule always ends. So do the search for a run, and the
   work on the English, the rewrite, the warnings and the remarks.
-- *Warnings.* A line's warnings never include the same one twice.
+- *Warnings.* The warnings about a job's fields and command, or about a setting, never include the
+  same one twice. That the warning of a carriage return comes just once is only tested.
 - *Bad lines.* A mistake on one line doesn't keep the program from going on to each of the others, in
   the explanations or in a timeline. Lost output or a panic would.
 - *Panics.* Its own code can panic only at six checks, four in the rewrite and two in the timeline,
@@ -203,5 +211,6 @@ of day.
 - *Impossible dates and uneven steps* are compared with the dates and gaps of the runs that occur.
 - *The warning that a setting runs no job* is looked for where the expression follows a setting.
 - *The warning of a sixth field* is looked for on words made of allowed pieces and near misses.
+- *The warning of a carriage return* is looked for with one at each place in each kind of line.
 
 The other warnings are tested on examples alone.

@@ -67,6 +67,7 @@ pub proof fn Clock.shows_one_reading(self, instant: Instant) {
 
 pub table ChangeProblem | message: Str {
   malformed             | "expected a change such as \"2027-03-14 02:00 -05:00 to -04:00\""
+  carriage_return       | "this has a carriage return inside it, but only a line feed ends a line"
   no_jump               | "the offset doesn't change"
   outside_calendar      | "the clock would leave the years 0 to 9999"
   wrong_offset          | "the first offset isn't the one that the previous change ended with"
@@ -147,8 +148,9 @@ pub fn Clock.parse(text: Str) -> Clock? {
       }
     }
 
-    if is_empty_line(line) { continue }
     line_number = index + 1
+    if line.trim().has('\r') { fail ChangeError { line_number, problem: :carriage_return } }
+    if is_empty_line(line) { continue }
     change = parse_change(line) else fail ChangeError { line_number, problem: :malformed }
     add_change(edit periods, change) catch problem { fail ChangeError { line_number, problem } }
   }

@@ -2,7 +2,7 @@
 import ./schedule { Schedule }
 
 pub type Line =
-  | ignored  // a blank line, a comment, or a setting that needs no warning
+  | ignored  // a blank line, a comment, or a setting that has no warning of its own
   | setting(Setting)
   | at_startup
   | unknown_shorthand(Text)

@@ -43,7 +43,8 @@ pub fn Report.explain(self, line_number: Int, text: Str, add: fn([u8]) fails io.
   claim if Line.parse(text) is not :job(_) { print_run never called }
 
   line = Line.parse(text)
-  if line is not :ignored { print_heading(line_number, text, [], add) }
+  warned = warnings.about_text(text)
+  if line is not :ignored or not warned.is_empty() { print_heading(line_number, text, warned, add) }
 
   match line {
     :ignored => {}

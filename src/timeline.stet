@@ -143,7 +143,7 @@ fn Timeline.print_other_lines(
     }
 
     if slots[line] is some(schedule) and Line.parse(text) is :job(job) {
-      warned = warnings.about(schedule, job.command)
+      warned = warnings.about_text(text) + warnings.about(schedule, job.command)
       if not @has_entries(tally.runs[line]) {
         print_summary(line, text, warned, schedule, tally.runs[line], add)
       } else if not warned.is_empty() {

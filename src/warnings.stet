@@ -12,6 +12,12 @@ spec fn has_no_repeat(warnings: [Text]) -> Bool {
   }
 }
 
+// These apply to any kind of line, even a comment, and come before its other rows.
+pub fn about_text(line: Str) -> List<Text> {
+  if not line.trim().has('\r') { return [] }
+  ["Cron doesn't end a line at a carriage return, so this is all one line."]
+}
+
 pub fn about(schedule: Schedule, command: Str) -> List<Text> {
   claim terminates
   claim has_no_repeat(result)

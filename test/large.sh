@@ -63,3 +63,13 @@ awk 'BEGIN { for (n = 0; n < 20000; n++) print "* 2 14 3 *" }' | cat dead - | ye
 expect_count 20000 'Never, since'
 expect_count 20000 'None in this window'
 expect_count 1 'No make-up for lines 20001, 20002, '
+
+# A timeline has every warning of a line, however many there are.
+year steps -n 0
+expect_count 100000 'picks just one minute'
+
+# A whole file may be one line, and a sixth field very long.
+{ printf '# jobs\r'; tr '\n' '\r' < dead; } | year
+expect_count 1 'so this is all one line'
+awk 'BEGIN { printf "0 0 12 * * "; for (n = 0; n < 200000; n++) printf "Mon5L,"; print " run" }' | year -n 0
+expect_count 1 'looks like a sixth field'
