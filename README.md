@@ -134,6 +134,9 @@ refused.
 
 So a `*` says more than which values match, and a rewrite won't turn `0-45/15 2` into `*/15 2`.
 
+Make-up runs differ from Vixie cron's in two ways. A jump of three hours or more is treated like any
+other, and several times that one jump skips are made up by a single run.
+
 ## What's proved, and what's tested
 **Proved,** for every input:
 - *Fields.* An expression is accepted exactly when it has five valid fields, and each picks just the
