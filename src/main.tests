@@ -2,12 +2,16 @@
 import server/scenarios { CommandResult, run_command }
 import ./examples { new_york_changes }
 
+with scenarios
+
 const crlf_changes = "{new_york_changes}\n".replace("\n", "\r\n")
 
 const cr_changes =
   "# New York\r2027-03-14 02:00 -05:00 to -04:00\r2027-11-07 02:00 -04:00 to -05:00\r"
 
-fn with_tool(scene: fn()) {
+const usual_options = "--from '2027-01-06 12:00' -n 1"
+
+fn result_of(input: [u8], options: Str) -> CommandResult {
   files: [(Str, [u8])] = [
     ("crontab", "# nightly\nMAILTO=root\n30 02 * jan-dec * backup\n"),
     ("new-york", new_york_changes),
@@ -16,116 +20,109 @@ fn with_tool(scene: fn()) {
     ("bad-changes", "\n2027-03-14 02:00\n"),
   ]
 
-  scenarios.run(main, autostart: false, files: files, scene)
-}
-
-fn output_for(lines: [u8], options: Str = "--from 2027-01-06T12:00 -n 1") -> Text {
-  run_command(options, input: lines).stdout
-}
-
-fn expect_result(
-  input: Str,
-  expected: CommandResult,
-  options: Str = "--from '2027-01-06 12:00' -n 1",
-) {
-  with_tool(() => { expect run_command(options, input: input) == expected })
-}
-
-test "explains a file, across a clock change" with scenarios {
-  with_tool(() => {
-    stdout = """
-      Runs after Fri 2027-03-12 12:00 -05:00
-
-      Line 3: 30 02 * jan-dec * backup
-        Means    At 02:30, every day.
-        Compact  30 2 * * *
-        Runs     Sat 2027-03-13 02:30 -05:00
-                 Sun 2027-03-14 03:00 -04:00  (makes up for 02:30)
-                 Mon 2027-03-15 02:30 -04:00
-        Clock    2027-03-14 02:00 becomes 03:00. That skips 02:30, so the job runs once at 03:00.
-
-      """
-
-    expect run_command("crontab --from '2027-03-12 12:00' --changes new-york -n 3")
-      == CommandResult { stdout }
+  var ended = CommandResult {}
+  scenarios.run(main, autostart: false, files: files, () => {
+    ended = run_command(options, input: input)
   })
+
+  ended
 }
 
-test "a bad line doesn't stop the others" with scenarios {
-  with_tool(() => {
-    stdout = """
-      Runs after Wed 2027-01-06 12:00 +05:30
-
-      Line 1: 60 * * * *
-        Error    the minute has to be from 0 to 59, not "60"
-
-      Line 2: @often
-        Error    there's no shorthand "@often"
-
-      Line 3: @reboot start
-        Means    Once, when cron starts.
-
-      """
-
-    expect run_command("--from 2027-01-06T12:00+05:30", input: "60 * * * *\n@often\n@reboot start")
-      == CommandResult { exit_code: 1, stdout, stderr: "cron-explain: 2 lines couldn't be read\n" }
-  })
+fn expect_result(input: Str, expected: CommandResult, options: Str = usual_options) {
+  expect result_of(input, options) == expected
 }
 
-test "each kind of warning is printed" with scenarios {
-  with_tool(() => {
-    expect output_for("CRON_TZ=Asia/Tokyo\n*/45 9,10 31 4 fri * remind") == """
-      Runs after Wed 2027-01-06 12:00 +00:00
-
-      Line 1: CRON_TZ=Asia/Tokyo
-        Warning  This time zone isn't applied to the runs listed below.
-
-      Line 2: */45 9,10 31 4 fri * remind
-        Means    At 09:00, 09:45, 10:00 and 10:45, on the 31st of April, and also every Friday in April.
-        Compact  */45 9,10 31 4 5
-        Warning  April has no 31st.
-        Warning  "*/45" leaves uneven gaps: 45 minutes, but 15 where it starts again in the next hour.
-        Warning  The day of the month and the weekday are both restricted, so either one is enough.
-        Warning  "*" looks like a sixth field, but cron takes it as the command.
-        Runs     Fri 2027-04-02 09:00 +00:00
-
-      """
-  })
+// For a test that looks at only a part of what's printed.
+fn output_for(input: [u8], options: Str = usual_options) -> Text {
+  result_of(input, options).stdout
 }
 
-test "five runs are listed by default" with scenarios {
-  with_tool(() => {
-    expect output_for("@daily", "--from 2027-01-06T12:00")
-      .ends_with("Mon 2027-01-11 00:00 +00:00\n")
-  })
+test "explains a file, across a clock change" {
+  stdout = """
+    Runs after Fri 2027-03-12 12:00 -05:00
+
+    Line 3: 30 02 * jan-dec * backup
+      Means    At 02:30, every day.
+      Compact  30 2 * * *
+      Runs     Sat 2027-03-13 02:30 -05:00
+               Sun 2027-03-14 03:00 -04:00  (makes up for 02:30)
+               Mon 2027-03-15 02:30 -04:00
+      Clock    2027-03-14 02:00 becomes 03:00. That skips 02:30, so the job runs once at 03:00.
+
+    """
+
+  options = "crontab --from '2027-03-12 12:00' --changes new-york -n 3"
+  expect_result("", CommandResult { stdout }, options)
 }
 
-test "a schedule that never fires is told from one that outlives the calendar" with scenarios {
-  with_tool(() => {
-    expect output_for("0 0 30 2 *")
-      .ends_with("February has no 30th.\n  Runs     Never, since none of its dates exists.\n")
-    expect output_for("59 23 * * *", "--from 9999-12-31T00:00-23:59").ends_with(
-      "Runs     Fri 9999-12-31 23:59 -23:59\n           No more before the year 10000.\n"
-    )
-  })
+test "a bad line doesn't stop the others" {
+  stdout = """
+    Runs after Wed 2027-01-06 12:00 +05:30
+
+    Line 1: 60 * * * *
+      Error    the minute has to be from 0 to 59, not "60"
+
+    Line 2: @often
+      Error    there's no shorthand "@often"
+
+    Line 3: @reboot start
+      Means    Once, when cron starts.
+
+    """
+
+  expect_result(
+    "60 * * * *\n@often\n@reboot start",
+    CommandResult { exit_code: 1, stdout, stderr: "cron-explain: 2 lines couldn't be read\n" },
+    "--from 2027-01-06T12:00+05:30",
+  )
 }
 
-test "the starting minute itself isn't listed" with scenarios {
-  with_tool(() => {
-    expect output_for("0 12 * * *").ends_with("Runs     Thu 2027-01-07 12:00 +00:00\n")
-  })
+test "each kind of warning is printed" {
+  input = "CRON_TZ=Asia/Tokyo\n*/45 9,10 31 4 fri * remind"
+
+  stdout = """
+    Runs after Wed 2027-01-06 12:00 +00:00
+
+    Line 1: CRON_TZ=Asia/Tokyo
+      Warning  This time zone isn't applied to the runs listed below.
+
+    Line 2: */45 9,10 31 4 fri * remind
+      Means    At 09:00, 09:45, 10:00 and 10:45, on the 31st of April, and also every Friday in April.
+      Compact  */45 9,10 31 4 5
+      Warning  April has no 31st.
+      Warning  "*/45" leaves uneven gaps: 45 minutes, but 15 where it starts again in the next hour.
+      Warning  The day of the month and the weekday are both restricted, so either one is enough.
+      Warning  "*" looks like a sixth field, but cron takes it as the command.
+      Runs     Fri 2027-04-02 09:00 +00:00
+
+    """
+
+  expect_result(input, CommandResult { stdout })
 }
 
-test "odd bytes are read, and shown safely" with scenarios {
-  with_tool(() => {
-    expect output_for("\u{FEFF}0 0 * * *\tls\r\n").contains("Line 1: 0 0 * * * ls\n  ")
-    expect output_for(concat(["0 0 * * * \u{1B}[2J", [0xFF]])).contains("* \u{FFFD}[2J\u{FFFD}\n")
-    expect output_for("0 0 * * \u{1B}").ends_with("not \"\u{FFFD}\"\n")
-  })
+test "five runs are listed by default" {
+  expect output_for("@daily", "--from 2027-01-06T12:00").ends_with("Mon 2027-01-11 00:00 +00:00\n")
 }
 
-test "a bad start or list of changes stops the command" with scenarios {
-  (arguments, message) = each(
+test "a schedule that never fires is told from one that outlives the calendar" {
+  expect output_for("0 0 30 2 *")
+    .ends_with("February has no 30th.\n  Runs     Never, since none of its dates exists.\n")
+  expect output_for("59 23 * * *", "--from 9999-12-31T00:00-23:59")
+    .ends_with("Runs     Fri 9999-12-31 23:59 -23:59\n           No more before the year 10000.\n")
+}
+
+test "the starting minute itself isn't listed" {
+  expect output_for("0 12 * * *").ends_with("Runs     Thu 2027-01-07 12:00 +00:00\n")
+}
+
+test "odd bytes are read, and shown safely" {
+  expect output_for("\u{FEFF}0 0 * * *\tls\r\n").contains("Line 1: 0 0 * * * ls\n  ")
+  expect output_for(concat(["0 0 * * * \u{1B}[2J", [0xFF]])).contains("* \u{FFFD}[2J\u{FFFD}\n")
+  expect output_for("0 0 * * \u{1B}").ends_with("not \"\u{FFFD}\"\n")
+}
+
+test "a bad start or list of changes stops the command" {
+  (options, message) = each(
     ("--from soon", "--from has to be a time, such as \"2027-03-13 12:00 -05:00\""),
     ("--from 2027-03-14T02:30 --changes new-york", "--from: the clock skips that time"),
     ("--from 2027-01-06T12:00 missing", "\"missing\": no such file or folder"),
@@ -135,13 +132,10 @@ test "a bad start or list of changes stops the command" with scenarios {
     ),
   )
 
-  with_tool(() => {
-    expect run_command(arguments)
-      == CommandResult { exit_code: 2, stderr: "cron-explain: {message}\n" }
-  })
+  expect_result("", CommandResult { exit_code: 2, stderr: "cron-explain: {message}\n" }, options)
 }
 
-test "a step with no end is warned of, alone or in a list" with scenarios {
+test "a step with no end is warned of, alone or in a list" {
   input = """
     5/5 * * * * poll
     15/15,20 * * * * sync
@@ -167,7 +161,7 @@ test "a step with no end is warned of, alone or in a list" with scenarios {
   expect_result(input, CommandResult { stdout })
 }
 
-test "so it is in the hours, the days and the months" with scenarios {
+test "so it is in the hours, the days and the months" {
   input = """
     0 9/2 * * * a
     0 0 15/5 * * b
@@ -201,7 +195,7 @@ test "so it is in the hours, the days and the months" with scenarios {
   expect_result(input, CommandResult { stdout })
 }
 
-test "a written end, a job that stops and even gaps get no such warning" with scenarios {
+test "a written end, a job that stops and even gaps get no such warning" {
   input = """
     5-59/5 * * * * a
     0 9-23/2 * * * b
@@ -243,7 +237,7 @@ test "a written end, a job that stops and even gaps get no such warning" with sc
   expect_result(input, CommandResult { stdout })
 }
 
-test "a setting that looks like a job is shown, and isn't a mistake" with scenarios {
+test "a setting that looks like a job is shown, and isn't a mistake" {
   input = """
     TZ=UTC 0 0 * * * backup
     LANG=C NICE=5 @daily tidy
@@ -268,7 +262,7 @@ test "a setting that looks like a job is shown, and isn't a mistake" with scenar
   expect_result(input, CommandResult { stdout })
 }
 
-test "other settings are passed over, and a bad name is a mistake" with scenarios {
+test "other settings are passed over, and a bad name is a mistake" {
   input = """
     WHEN=0 0 * * *
     NOTE="runs 0 0 * * * nightly"
@@ -292,7 +286,7 @@ test "other settings are passed over, and a bad name is a mistake" with scenario
   })
 }
 
-test "a repeated item is warned of once" with scenarios {
+test "a repeated item is warned of once" {
   input = "*/7,*/7 * * * * a"
 
   stdout = """
@@ -309,7 +303,7 @@ test "a repeated item is warned of once" with scenarios {
   expect_result(input, CommandResult { stdout })
 }
 
-test "a step whose one day a month may lack picks at most one" with scenarios {
+test "a step whose one day a month may lack picks at most one" {
   input = """
     0 0 31/31 * * a
     0 0 29/5 2 * b
@@ -347,7 +341,7 @@ test "a step whose one day a month may lack picks at most one" with scenarios {
 
 const bad_length = "--until has to be from one minute to 366 days after --from"
 
-test "a bad --until stops the command" with scenarios {
+test "a bad --until stops the command" {
   (options, message) = each(
     (
       "--from 2027-01-06T12:00 --until soon",
@@ -380,7 +374,7 @@ test "a bad --until stops the command" with scenarios {
   expect_result("30 1 * * * expire\n0 0 1 1 * archive\n", expected, options)
 }
 
-test "a window is measured in real time, and shown as the clock shows it" with scenarios {
+test "a window is measured in real time, and shown as the clock shows it" {
   (options, times) = each(
     (
       "--from 2027-01-06T12:00:59+01:00 --until 2027-01-06T12:01",
@@ -396,12 +390,10 @@ test "a window is measured in real time, and shown as the clock shows it" with s
     ),
   )
 
-  with_tool(() => {
-    expect output_for("", options).starts_with("Runs after {times}\n")
-  })
+  expect output_for("", options).starts_with("Runs after {times}\n")
 }
 
-test "a timeline goes through a repeated hour twice" with scenarios {
+test "a timeline goes through a repeated hour twice" {
   options = "--from '2027-11-07 00:00' --until '2027-11-07 02:00' --changes new-york"
   input = """
     30 1 * * * expire
@@ -430,7 +422,7 @@ test "a timeline goes through a repeated hour twice" with scenarios {
   expect_result(input, CommandResult { stdout }, options)
 }
 
-test "lines with no entry come first in a timeline, and a mistake doesn't stop it" with scenarios {
+test "lines with no entry come first in a timeline, and a mistake doesn't stop it" {
   options = "--from '2027-01-06 12:00' --until '2027-01-15 09:00'"
   input = """
     # inherited
@@ -488,7 +480,7 @@ test "lines with no entry come first in a timeline, and a mistake doesn't stop i
   )
 }
 
-test "a timeline may have nothing but a clock change" with scenarios {
+test "a timeline may have nothing but a clock change" {
   options = "--from '2027-03-14 01:00' --until '2027-03-14 03:00' --changes new-york"
   input = """
     */30 2 * * * warm
@@ -509,7 +501,7 @@ test "a timeline may have nothing but a clock change" with scenarios {
   expect_result(input, CommandResult { stdout }, options)
 }
 
-test "a folded job still counts in the totals, and is named at a clock change" with scenarios {
+test "a folded job still counts in the totals, and is named at a clock change" {
   options = "--from '2027-03-13 22:00' --until '2027-03-14 06:00' --changes new-york -n 5"
   input = """
     0 2 * * * dump
@@ -542,7 +534,7 @@ test "a folded job still counts in the totals, and is named at a clock change" w
   expect_result(input, CommandResult { stdout }, options)
 }
 
-test "a job with just -n runs isn't folded" with scenarios {
+test "a job with just -n runs isn't folded" {
   options = "--from '2027-01-06 12:00 +01:00' --until 2027-01-06T14:00Z -n 3"
   input = """
     0 * * * * rotate
@@ -567,7 +559,7 @@ test "a job with just -n runs isn't folded" with scenarios {
   expect_result(input, CommandResult { stdout }, options)
 }
 
-test "a timeline may be 366 days long" with scenarios {
+test "a timeline may be 366 days long" {
   options = "--from '2027-01-01 00:00' --until '2028-01-02 00:00' --changes new-york -n 10"
   input = """
     * * * * * poll
@@ -596,15 +588,13 @@ test "a timeline may be 366 days long" with scenarios {
   expect_result(input, CommandResult { stdout }, options)
 }
 
-test "without -n, no job is folded" with scenarios {
-  with_tool(() => {
-    expect output_for("* * * * *", "--from 2027-01-06T12:00 --until 2027-01-06T13:00")
-        .count("  Line 1: ")
-      == 60
-  })
+test "without -n, no job is folded" {
+  expect output_for("* * * * *", "--from 2027-01-06T12:00 --until 2027-01-06T13:00")
+      .count("  Line 1: ")
+    == 60
 }
 
-test "five fields become the shorthand that says the same" with scenarios {
+test "five fields become the shorthand that says the same" {
   input = """
     0 * * * * rotate
     0 0 * * * tidy
@@ -646,7 +636,7 @@ test "five fields become the shorthand that says the same" with scenarios {
   expect_result(input, CommandResult { stdout })
 }
 
-test "a shorthand stays one, under its shorter name" with scenarios {
+test "a shorthand stays one, under its shorter name" {
   input = """
     @hourly rotate
     @midnight tidy
@@ -694,7 +684,7 @@ test "a shorthand stays one, under its shorter name" with scenarios {
   })
 }
 
-test "a shorthand is recognized however its fields are spelled" with scenarios {
+test "a shorthand is recognized however its fields are spelled" {
   input = """
     00 00 * * sun a
     0 0 * * 7 b
@@ -742,7 +732,7 @@ test "a shorthand is recognized however its fields are spelled" with scenarios {
   expect_result(input, CommandResult { stdout })
 }
 
-test "a job that's near a shorthand keeps five fields" with scenarios {
+test "a job that's near a shorthand keeps five fields" {
   input = """
     01 0 * * * a
     0 0 * * mon b
@@ -790,7 +780,7 @@ test "a job that's near a shorthand keeps five fields" with scenarios {
   expect_result(input, CommandResult { stdout })
 }
 
-test "a job that becomes a shorthand keeps its warnings" with scenarios {
+test "a job that becomes a shorthand keeps its warnings" {
   input = """
     0 0 1 */18 * audit
     0 0 1-31 * mon tidy
@@ -816,7 +806,7 @@ test "a job that becomes a shorthand keeps its warnings" with scenarios {
   expect_result(input, CommandResult { stdout })
 }
 
-test "a timeline shows each line as it was written" with scenarios {
+test "a timeline shows each line as it was written" {
   input = """
     0 0 * * * tidy
     @midnight trim
@@ -841,8 +831,7 @@ test "a timeline shows each line as it was written" with scenarios {
   expect_result(input, CommandResult { stdout }, options)
 }
 
-test "a timeline shows the warnings of jobs with entries, folded jobs and idle ones"
-    with scenarios {
+test "a timeline shows the warnings of jobs with entries, folded jobs and idle ones" {
   options = "--from '2027-01-06 12:00' --until '2027-01-07 12:00' -n 2"
   input = """
     0 0 */2 * mon d
@@ -879,7 +868,7 @@ test "a timeline shows the warnings of jobs with entries, folded jobs and idle o
   expect_result(input, CommandResult { stdout }, options)
 }
 
-test "a list of changes that has run out is pointed out" with scenarios {
+test "a list of changes that has run out is pointed out" {
   options = "--from '2028-03-11 12:00' --changes new-york -n 1"
   input = "30 2 * * * backup\n"
 
@@ -897,7 +886,7 @@ test "a list of changes that has run out is pointed out" with scenarios {
   expect_result(input, CommandResult { stdout }, options)
 }
 
-test "so it is in a timeline, from the very minute that its last change jumps to" with scenarios {
+test "so it is in a timeline, from the very minute that its last change jumps to" {
   options = "--from '2027-11-07 01:00 -05:00' --until '2027-11-07 03:00' --changes new-york"
   input = "30 2 * * * backup\n"
 
@@ -914,7 +903,7 @@ test "so it is in a timeline, from the very minute that its last change jumps to
   expect_result(input, CommandResult { stdout }, options)
 }
 
-test "a minute earlier it isn't, and both files may have CRLF" with scenarios {
+test "a minute earlier it isn't, and both files may have CRLF" {
   options = "--from '2027-11-07 01:59 -04:00' --changes crlf-changes -n 1"
   input = "# jobs\r\n30 2 * * * backup\r\n"
 
@@ -931,7 +920,7 @@ test "a minute earlier it isn't, and both files may have CRLF" with scenarios {
   expect_result(input, CommandResult { stdout }, options)
 }
 
-test "a rewrite brings in no step that would be warned of" with scenarios {
+test "a rewrite brings in no step that would be warned of" {
   input = """
     0 0 1 1,10 * a
     0,25,50 * * * * b
@@ -974,7 +963,7 @@ test "a rewrite brings in no step that would be warned of" with scenarios {
   expect_result(input, CommandResult { stdout })
 }
 
-test "another scheduler's sixth field is pointed out, and a real command isn't" with scenarios {
+test "another scheduler's sixth field is pointed out, and a real command isn't" {
   input = """
     0 0 12 * * 5L cmd
     0 0 12 * * MON#1 cmd
@@ -1025,8 +1014,7 @@ test "another scheduler's sixth field is pointed out, and a real command isn't" 
   expect_result(input, CommandResult { stdout })
 }
 
-test "a line with a carriage return inside it is shown, even a comment or a setting"
-    with scenarios {
+test "a line with a carriage return inside it is shown, even a comment or a setting" {
   input =
     "# jobs\r0 0 * * * backup\r\nMAILTO=ops\r5 0 * * * tidy\n30 6 * * * dump\r0 7 * * * copy\r"
 
@@ -1051,7 +1039,7 @@ test "a line with a carriage return inside it is shown, even a comment or a sett
   expect_result(input, CommandResult { stdout })
 }
 
-test "such a line is refused in a list of changes" with scenarios {
+test "such a line is refused in a list of changes" {
   options = "--from '2027-03-13 12:00' --changes cr-changes"
   stderr = "cron-explain: --changes, line 1: this has a carriage return inside it, but only a line feed ends a line\n"
   expect_result("30 2 * * * backup\n", CommandResult { exit_code: 2, stderr }, options)
