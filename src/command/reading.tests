@@ -26,6 +26,45 @@ test "a bad line doesn't stop the others" {
   )
 }
 
+test "each kind of bad field is named, and a range may end on Sunday" {
+  options = "--from '2027-01-06 12:00' -n 0"
+  input = """
+    0 22-2 * * * a
+    */0 * * * * b
+    0 0 L * * c
+    0 0 * * 8 d
+    1, * * * * e
+    0 6 * * fri-sun f
+    """
+
+  stdout = """
+    Runs after Wed 2027-01-06 12:00 +00:00
+
+    Line 1: 0 22-2 * * * a
+      Error    the hour range "22-2" runs backward
+
+    Line 2: */0 * * * * b
+      Error    the minute can't have a step of "0"
+
+    Line 3: 0 0 L * * c
+      Error    the day of the month has to be from 1 to 31, not "L"
+
+    Line 4: 0 0 * * 8 d
+      Error    the weekday has to be from 0 to 7, or a three-letter name, not "8"
+
+    Line 5: 1, * * * * e
+      Error    the minute is missing a value
+
+    Line 6: 0 6 * * fri-sun f
+      Means    At 06:00, every Friday through Sunday.
+      Compact  0 6 * * 5-7
+
+    """
+
+  stderr = "cron-explain: 5 lines couldn't be read\n"
+  expect_result(input, CommandResult { exit_code: 1, stdout, stderr }, options)
+}
+
 test "other settings are passed over, and a bad name is a mistake" {
   input = """
     WHEN=0 0 * * *
@@ -104,4 +143,56 @@ test "a line with a carriage return inside it is shown, even a comment or a sett
     """
 
   expect_result(input, CommandResult { stdout })
+}
+
+test "a timeline warns of a carriage return first, in each kind of line" {
+  options = "--from '2027-01-06 12:00' --until '2027-01-06 13:00' -n 0"
+  input = """
+    # a\rb
+    MAILTO=ops
+    A=1\rB=2
+    CRON_TZ=UTC\r@daily tidy
+    @reboot 5L\rx
+    @often x\ry
+    61 * * * * x\ry
+    @hourly 5L x\ry
+    """
+
+  stdout = """
+    Runs after Wed 2027-01-06 12:00 +00:00, up to Wed 2027-01-06 13:00 +00:00
+
+    Line 1: # a\u{FFFD}b
+      Warning  Cron doesn't end a line at a carriage return, so this is all one line.
+
+    Line 3: A=1\u{FFFD}B=2
+      Warning  Cron doesn't end a line at a carriage return, so this is all one line.
+
+    Line 4: CRON_TZ=UTC\u{FFFD}@daily tidy
+      Warning  Cron doesn't end a line at a carriage return, so this is all one line.
+      Warning  This time zone isn't applied to the runs listed below.
+      Warning  Cron takes this whole line as a setting, so it runs no job.
+
+    Line 5: @reboot 5L\u{FFFD}x
+      Warning  Cron doesn't end a line at a carriage return, so this is all one line.
+      Means    Once, when cron starts.
+
+    Line 6: @often x\u{FFFD}y
+      Warning  Cron doesn't end a line at a carriage return, so this is all one line.
+      Error    there's no shorthand "@often"
+
+    Line 7: 61 * * * * x\u{FFFD}y
+      Warning  Cron doesn't end a line at a carriage return, so this is all one line.
+      Error    the minute has to be from 0 to 59, not "61"
+
+    Line 8: @hourly 5L x\u{FFFD}y
+      Warning  Cron doesn't end a line at a carriage return, so this is all one line.
+      Warning  "5L" looks like a sixth field, but cron takes it as the command.
+      Runs     1 in all, from Wed 2027-01-06 13:00 +00:00 to Wed 2027-01-06 13:00 +00:00
+
+    Runs in all: 1
+
+    """
+
+  stderr = "cron-explain: 2 lines couldn't be read\n"
+  expect_result(input, CommandResult { exit_code: 1, stdout, stderr }, options)
 }

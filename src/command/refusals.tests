@@ -18,6 +18,12 @@ test "a bad start or list of changes stops the command" {
   expect_result("", CommandResult { exit_code: 2, stderr: "cron-explain: {message}\n" }, options)
 }
 
+test "a list of changes that leaves one out is refused at the next" {
+  options = "--from '2027-01-06 12:00' --changes no-november"
+  stderr = "cron-explain: --changes, line 3: the first offset isn't the one that the previous change ended with\n"
+  expect_result("30 2 * * * backup\n", CommandResult { exit_code: 2, stderr }, options)
+}
+
 test "a carriage return inside a line is refused in a list of changes" {
   options = "--from '2027-03-13 12:00' --changes cr-changes"
   stderr = "cron-explain: --changes, line 1: this has a carriage return inside it, but only a line feed ends a line\n"

@@ -27,6 +27,51 @@ test "each kind of warning is printed" {
   expect_result(input, CommandResult { stdout })
 }
 
+test "impossible dates and the two day rules are warned of beside the runs" {
+  options = "--from '2027-01-06 12:00' -n 2"
+  input = """
+    0 0 30 feb * dead
+    0 0 29 2 * leap
+    0 0 31 2 1-7 daily
+    0 0 */2 * 0-6 odd
+    """
+
+  stdout = """
+    Runs after Wed 2027-01-06 12:00 +00:00
+
+    Line 1: 0 0 30 feb * dead
+      Means    At 00:00, on the 30th of February.
+      Compact  0 0 30 2 *
+      Warning  February has no 30th.
+      Runs     Never, since none of its dates exists.
+
+    Line 2: 0 0 29 2 * leap
+      Means    At 00:00, on the 29th of February.
+      Compact  0 0 29 2 *
+      Warning  February has a 29th only in leap years.
+      Runs     Tue 2028-02-29 00:00 +00:00
+               Sun 2032-02-29 00:00 +00:00
+
+    Line 3: 0 0 31 2 1-7 daily
+      Means    At 00:00, every day in February.
+      Compact  0 0 * 2 *
+      Warning  February has no 31st.
+      Warning  The day of the month and the weekday are both restricted, so either one is enough.
+      Runs     Mon 2027-02-01 00:00 +00:00
+               Tue 2027-02-02 00:00 +00:00
+
+    Line 4: 0 0 */2 * 0-6 odd
+      Means    At 00:00, every day.
+      Compact  0 0 */2 * 0-6
+      Warning  Either day field is enough here, but Vixie cron and cronie need both if one begins with *.
+      Runs     Thu 2027-01-07 00:00 +00:00
+               Fri 2027-01-08 00:00 +00:00
+
+    """
+
+  expect_result(input, CommandResult { stdout }, options)
+}
+
 test "a step with no end is warned of, alone or in a list" {
   input = """
     5/5 * * * * poll
