@@ -19,7 +19,7 @@ test "a skipped or repeated time isn't guessed at" {
   expect in_new_york(each("2027-11-07 01:00", "2027-11-07 01:59")) fails TimeProblem.repeated
 }
 
-test "a list may be empty" { expect Clock.parse("# none\n") is none }
+test "a list of changes may be empty" { expect Clock.parse("# none\n") is none }
 
 test "a bad change is refused, with its line" {
   (line, problem) = each(

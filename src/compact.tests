@@ -1,7 +1,7 @@
 import zone
 import ./drawn { Drawn }
 
-test "shortens each field" {
+test "a rewrite shortens each field" {
   expect rewrite("0,15,30,45 * 1-31 1,2,3 *") == "*/15 * * 1-3 *"
   expect rewrite("00 09,10,11,12 * JAN-DEC mon,tue,wed,thu,fri") == "0 9-12 * * 1-5"
 }
@@ -36,7 +36,7 @@ test "a shorthand isn't used if a clock change would tell" {
   expect rewrite(expression) == expression
 }
 
-test "nor if Vixie cron would read the days differently" {
+test "a shorthand isn't used if Vixie cron would read the days differently" {
   expression = each("0 0 */2 * 0-6", "0 0 1-31 * */2", "0 * */2 * 0-6")
   expect rewrite(expression) == expression
 }
@@ -166,7 +166,7 @@ test "a list isn't turned into an uneven step, with a star or without" {
   expect rewrite("0 0 1,11,21,31 * mon") == "0 0 1,11,21,31 * 1"
 }
 
-test "a warning in one field lets none into another" {
+test "a warning of steps in one field doesn't let a rewrite bring one to another" {
   expect rewrite("*/07 0,10,20 1,15,29 * *") == "*/7 0,10,20 1,15,29 * *"
 }
 

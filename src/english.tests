@@ -6,7 +6,7 @@ import ./search { first_match }
 
 fn said(expression: Str) -> Text { describe(Schedule.parse(expression)) }
 
-test "times of day" {
+test "each pattern of times has its own wording" {
   (fields, words) = each(
     ("* *", "Every minute"),
     ("30 2", "At 02:30"),
@@ -26,7 +26,7 @@ test "times of day" {
   expect said("{fields} * * *") == "{words}, every day."
 }
 
-test "dates" {
+test "each pattern of dates has its own wording" {
   (fields, words) = each(
     ("* jun-aug *", "every day in June through August"),
     ("1,15 * *", "on the 1st and 15th of every month"),
@@ -96,7 +96,7 @@ test "the sentence names just the times and dates that fire" (drawn: Drawn) {
 
 // Drawn fields are seldom regular enough for "Every ...", so these lie on both sides of each
 // wording.
-test "so it does where the times are regular, or nearly so" {
+test "the sentence names just the times that fire, where they're regular or nearly so" {
   hours = [
     "*", "0-23", "0-22", "1-23", "7", "7,8", "7-10", "7-11", "*/2", "1/2", "*/5", "*/6", "3/4",
     "1,3,5,7,10", "0,9-11,14,23", "0,2,9-11,14,23",
@@ -111,7 +111,7 @@ test "so it does where the times are regular, or nearly so" {
   }
 }
 
-test "so it does for each way to combine the day fields" {
+test "the sentence names just the dates that fire, however the day fields combine" {
   day = each("*", "1-31", "*/2", "13", "2-31", "29-31")
   weekday = each("*", "0-7", "*/2", "fri-sun", "0-2,6", "1-6")
   expect_true_dates("0 0 {day} {each("*", "2", "1-3,12")} {weekday}")

@@ -5,7 +5,7 @@ fn refusal(unit: Unit, text: Str) -> Text {
   "accepted"
 }
 
-test "numbers, ranges, lists and steps" {
+test "numbers, ranges, lists and steps pick their values" {
   expect picked(:minute, "05") == [5]
   expect picked(:minute, "58-59,3,1,3") == [1, 3, 58, 59]
   expect picked(:minute, "*/25") == [0, 25, 50]
@@ -16,7 +16,7 @@ test "numbers, ranges, lists and steps" {
   expect picked(:hour, "*").size == 24
 }
 
-test "names, in any case" {
+test "months and weekdays may be named, in any case" {
   expect picked(:month, "JAN,oct-Dec") == [1, 10, 11, 12]
   expect picked(:weekday, "mon-fri/2") == [1, 3, 5]
 }
@@ -27,7 +27,7 @@ test "Sunday is 0 or 7, and may end a range" {
   expect picked(:weekday, "1/2") == [0, 1, 3, 5]
 }
 
-test "a mistake is named" {
+test "a field's mistake is named" {
   expect refusal(:minute, "60") == "the minute has to be from 0 to 59, not \"60\""
   expect refusal(:day, "0") == "the day of the month has to be from 1 to 31, not \"0\""
   expect refusal(:weekday, "8")

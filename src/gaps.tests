@@ -39,7 +39,7 @@ test "months of different lengths are judged together" {
     == "\"{item}\" doesn't mean every {step} days: it picks {count} day in each month."
 }
 
-test "even steps and deliberate pauses aren't" {
+test "even steps and deliberate pauses aren't reported" {
   expect warned(each("*/15 */6 * */3 *", "5/20 1-23/2 * * *", "*/60 */24 * */12 0-7/7")) == ""
   expect warned(each("0-30/10 9-17/2 1-7/2 * *", "*/40,20 * * * *", "0 0 */2 4-4 *")) == ""
 }
@@ -192,7 +192,7 @@ test "every step in the months or the weekdays is judged as its runs show" {
   }
 }
 
-test "so is every step with no end, in the minutes or the hours" {
+test "every step with no end in the minutes or the hours is judged as its runs show" {
   unit = each(Unit.minute, Unit.hour)
   trial = Trial(unit)
   for first in 0..=unit.high {
@@ -202,7 +202,7 @@ test "so is every step with no end, in the minutes or the hours" {
   }
 }
 
-test "so are steps in the days, in months of each length" {
+test "steps in the days are judged as their runs show, in months of each length" {
   trial = Trial(:day, each("*", "1", "2", "4", "2,4", "1,2", "2,3"))
   written_end = each(some(31), none)
   for first in [1, 2, 15, 28, 29, 30, 31] {
@@ -212,7 +212,7 @@ test "so are steps in the days, in months of each length" {
   }
 }
 
-test "so is a step that picks one of the last days, in any one or two months" {
+test "a step that picks one of the last days is judged as its runs show, in one or two months" {
   first_month = each(1..=12)
   for second_month in first_month..=12 {
     trial = Trial(:day, "{first_month},{second_month}")
@@ -229,7 +229,11 @@ test "so is a step that picks one of the last days, in any one or two months" {
 type Choice { a: u8, b: u8, step: u8, runs_to_end: Bool, hides_end: Bool }
 type Choices = List<Choice> where 1 <= it.size <= 3
 
-test "so is any list of steps, in any field" (unit: Unit, choices: Choices, month_bits: u16) {
+test "any list of steps in any field is judged as its runs show" (
+  unit: Unit,
+  choices: Choices,
+  month_bits: u16,
+) {
   months = List.filled_by(12, at => at + 1).filter(month => ((month_bits >> (month - 1)) & 1) == 0)
   count = (if unit is :weekday { 7 } else { unit.high }) - unit.low + 1
   items = choices.map(choice => {
@@ -293,7 +297,7 @@ test "each gap that a warning gives occurs in the whole job" (
   expect_real_gaps(fields.join(" "))
 }
 
-// Silence would pass the test above.
+// Silence would pass a test that only looks at the gaps that are given.
 test "a step is reported just when the job has its odd gap, at the end of any day, week or month" {
   day = each("*", "1", "30", "31", "1,28", "1,29", "1,31", "29,30", "*/2", "*/10")
   for month in ["*", "2", "2,3", "4,5", "1,3", "1,12", "*/5"] {

@@ -14,14 +14,14 @@ fn remark_at(expression: Str, time: Str) -> Text? {
   remark(Schedule.parse(expression), clock, time_on(clock, time))
 }
 
-test "what the changes do to a job with fixed times" {
+test "a job with fixed times is said to make up for a skip, and to run once in a repeat" {
   expect effects_of("0,30 1,2 * * *") == """
     2027-03-14 02:00 becomes 03:00. That skips 02:00 and 02:30, so the job runs once at 03:00.
     2027-11-07 02:00 becomes 01:00. That repeats 01:00 and 01:30, and the job runs only the first time.
     """
 }
 
-test "what they do to a job that follows the clock" {
+test "a job that follows the clock is said to lose a skip, and to run twice in a repeat" {
   expect effects_of("*/15 * * * *") == """
     2027-03-14 02:00 becomes 03:00. That skips 4 times from 02:00 to 02:45, and the job doesn't make up for it.
     2027-11-07 02:00 becomes 01:00. That repeats 4 times from 01:00 to 01:45, and the job runs both times.

@@ -110,7 +110,7 @@ test "the runs, their remarks and the Clock rows say what a daemon does" (
 
 fn alone(first: Item) -> Items { Items { first, second: none, third: none } }
 
-test "so they do for a start or a time that's at the very edge of a jump" {
+test "the rows say what a daemon does when a start or a time is at the very edge of a jump" {
   minute = each(
     Item { form: :range_step, a: 0, b: 59, step: 29 },
     Item { form: :star_step, a: 0, b: 0, step: 29 },
@@ -186,7 +186,7 @@ test "any job that follows a setting is noticed, unless the value is quoted" (dr
   expect_job_noticed(drawn.expression())
 }
 
-test "so is any shorthand" {
+test "any shorthand that follows a setting is noticed, unless the value is quoted" {
   expect_job_noticed(
     each("@hourly", "@daily", "@midnight", "@weekly", "@monthly", "@yearly", "@annually", "@reboot")
   )

@@ -86,7 +86,11 @@ fn two_changes(hour: Hour, jumps: [Jump; 2]) -> (Clock, List<(Int, Int)>) {
 
 fn moment_of(instant: Int) -> Moment { Moment.from_seconds((instant - 719_528 * 1440) * 60) }
 
-test "agrees with the standard library's cron" (choice: Choice, hour: Hour, jumps: [Jump; 2]) {
+test "the runs agree with the standard library's cron" (
+  choice: Choice,
+  hour: Hour,
+  jumps: [Jump; 2],
+) {
   (clock, changes) = two_changes(hour, jumps)
   their_zone = zone.Zone.from_changes(
     zone.Offset { seconds: 0, name: "" },

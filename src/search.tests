@@ -6,7 +6,7 @@ fn next_from(expression: Str, date: Str) -> Reading? {
   first_match(Schedule.parse(expression), midnight(date), calendar.end)
 }
 
-test "finds the first matching minute" {
+test "the search finds the first matching minute" {
   expect next_from("* * * * *", "2027-01-06") == midnight("2027-01-06")
   expect next_from("45 23 31 * *", "2027-02-01") == midnight("2027-04-01") - 15
 }

@@ -2,7 +2,7 @@ fn shortest(unit: Unit, text: Str) -> Text {
   spellings(Field.parse(unit, text)).min_by(spelling => spelling.size) else panic("no spelling")
 }
 
-test "finds ranges, steps and stars" {
+test "a field is spelled with ranges, steps and stars" {
   expect shortest(:minute, "3,1,2,2") == "1-3"
   expect shortest(:minute, "0,15,30,45") == "*/15"
   expect shortest(:minute, "5,15,25,35,45,55,7") == "5-55/10,7"
@@ -24,9 +24,11 @@ fn expect_same_values(unit: Unit, bits: u64) {
   for text in spellings(field) { expect Field.parse(unit, text).picks == field.picks }
 }
 
-test "every set of months or weekdays keeps its values" {
+test "the spellings of every set of months or weekdays keep its values" {
   for bits in 0..4096 { expect_same_values(:month, u64(bits)) }
   for bits in 0..128 { expect_same_values(:weekday, u64(bits)) }
 }
 
-test "any set keeps its values" (unit: Unit, bits: u64) { expect_same_values(unit, bits) }
+test "any field's spellings keep its values" (unit: Unit, bits: u64) {
+  expect_same_values(unit, bits)
+}

@@ -5,7 +5,7 @@ test "a time may be written in several ways" {
   expect text(stamp.reading, -300) == "2027-03-14 02:00 -05:00"
 }
 
-test "the offset is optional" {
+test "a time's offset is optional" {
   expect parse("0000-01-01 00:01") == Timestamp { reading: 1, has_seconds: false, offset: none }
   expect parse("0000-01-01 00:01:01Z") == Timestamp { reading: 1, has_seconds: true, offset: 0 }
 }

@@ -28,7 +28,7 @@ test "a star doesn't hide an impossible date" {
   expect about(Schedule.parse("0 0 {fields} *"), "").first() == warning
 }
 
-test "dates that exist, or that nobody asked for, aren't" {
+test "dates that exist, or that nobody asked for, aren't called impossible" {
   expect warned(each("0 0 28 * *", "0 0 31 1,3 *", "0 0 29 4 *", "0 0 * 2 *", "0 0 1-31 2 *")) == ""
 }
 
@@ -113,7 +113,7 @@ test "the impossible dates are those that get no run" (drawn: Drawn) {
   expect_missing_dates_named(drawn.expression(), drawn.values(2), drawn.values(3))
 }
 
-test "so they are for any of a month's last days, in any one or two months" {
+test "the impossible dates get no run, for any last days in any one or two months" {
   for bits in 1..16 {
     days = [28, 29, 30, 31].filter(day => ((bits >> (day - 28)) & 1) == 1)
     for first in 1..=12 {
@@ -125,7 +125,7 @@ test "so they are for any of a month's last days, in any one or two months" {
   }
 }
 
-test "so they are with a star before or after the day" {
+test "the impossible dates get no run, with a star before or after the day" {
   months = each("1", "2", "4", "1,2", "2,4", "3,4")
   for step in 2..=31 {
     starred = List.filled_by(30 / step + 1, index => 1 + index * step)

@@ -4,7 +4,7 @@ import /src/main { expect_result, output_for }
 
 with scenarios
 
-test "explains a file, across a clock change" {
+test "a file is explained across a clock change" {
   stdout = """
     Runs after Fri 2027-03-12 12:00 -05:00
 
