@@ -3,7 +3,7 @@ import ./calendar { Reading }
 import ./clock { Clock, Instant, LocalTime, Period, last_instant }
 import ./schedule { Schedule }
 import ./search { first_match }
-import ./timestamp { time_text }
+import ./timestamp { date_and_time, time_text }
 import ./words { listed }
 
 // Returns a remark for a run that's at an awkward time.
@@ -68,16 +68,6 @@ pub fn jump_text(period: Period) -> Text {
   }
 
   "{date_and_time(from)} becomes {new_date}{time_text(to)}"
-}
-
-fn date_and_time(reading: Reading) -> Text { "{calendar.date_of(reading)} {time_text(reading)}" }
-
-// A list whose changes are all over by the start may be out of date.
-pub fn stale_warning(clock: Clock, start: Instant) -> Text? {
-  last = clock.periods[clock.periods.size - 1]
-  if not last.begins_with_jump() or last.start > start { return none }
-  (when, offset) = (date_and_time(last.jumped_from()), timestamp.offset_text(last.offset))
-  "the last clock change listed is at {when}, so these times assume that the clock stays at {offset}."
 }
 
 // Names the job's times from `from` up to `until`, if it has any.

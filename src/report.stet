@@ -1,29 +1,19 @@
 // Lays out what's said about each line of a crontab.
 import io
-import printf
-import ./calendar
 import ./clock { Clock, LocalTime }
 import ./compact
 import ./crontab { Job, Line }
 import ./english
 import ./jumps
+import ./layout { dated, never_runs, print_heading, remarked, row }
 import ./runs
 import ./schedule { Schedule }
 import ./search
 import ./warnings
-import ./words
-
-pub const never_runs = "Never, since none of its dates exists."
 
 pub data Report { clock: Clock, start: LocalTime, run_count: Size }
 
-// A timeline's heading has an end too.
-pub fn Report.heading(self, until: LocalTime? = none) -> Text {
-  var text = "Runs after {dated(@start)}"
-  if until is some(end) { text.add(", up to {dated(end)}") }
-  if jumps.stale_warning(@clock, @start.instant()) is some(said) { text.add("\nWarning: {said}") }
-  text + "\n"
-}
+pub fn Report.heading(self) -> Text { layout.heading("Runs after {dated(@start)}", @clock, @start) }
 
 // Passes the line's explanation to `add`, a row at a time. Returns false if the line has a mistake.
 pub fn Report.explain(self, line_number: Int, text: Str, add: fn([u8]) fails io.Error) -> Bool {
@@ -148,32 +138,8 @@ fn Report.list_runs(self, schedule: Schedule, add: fn([u8]) fails io.Error) {
   }
 }
 
-// Begins what's said of a line, with the warnings that come before its other rows.
-pub fn print_heading(line_number: Int, text: Str, warned: [Text], add: fn([u8]) fails io.Error) {
-  add("\n{line_heading(line_number, text)}\n")
-  for warning in warned { add(row("Warning", warning)) }
-}
-
 fn print_rewrite(text: Str, add: fn([u8]) fails io.Error) { add(row("Compact", text)) }
 
 fn print_run(label: Str, run: LocalTime, remark: Text?, add: fn([u8]) fails io.Error) {
   add(row(label, remarked(dated(run), remark)))
-}
-
-pub fn remarked(text: Str, remark: Text?) -> Text {
-  if remark is some(said) { "{text}  ({said})" } else { text }
-}
-
-pub fn line_heading(line_number: Int, text: Str) -> Text {
-  "Line {line_number}: {printable(text.trim())}"
-}
-
-pub fn row(label: Str, text: Str) -> Text { "  {label.pad_end(9)}{printable(text)}\n" }
-
-// An inherited file could hold anything, including a terminal's escape codes.
-fn printable(text: Str) -> Text { printf.replace_control_chars(text.replace("\t", " ")) }
-
-pub fn dated(time: LocalTime) -> Text {
-  weekday = words.weekday_name(calendar.date_of(time.reading).weekday())
-  "{weekday.first_bytes(3)} {time.text()}"
 }

@@ -4,7 +4,8 @@ import ./agenda { Agenda, Entry }
 import ./clock { LocalTime, Period }
 import ./crontab { Line }
 import ./jumps
-import ./report { Report, dated, line_heading, never_runs, print_heading, remarked, row }
+import ./layout { dated, line_heading, never_runs, print_heading, remarked, row }
+import ./report { Report }
 import ./schedule { Schedule }
 import ./search
 import ./tally { Crowd, Runs, Tally, is_busiest, run_count, sums_up }
@@ -24,7 +25,12 @@ fn Timeline.has_entries(self, runs: Runs?) -> Bool {
   if @fold_above is some(limit) { count <= limit } else { true }
 }
 
-// It gives the heading, and explains the lines that aren't valid jobs.
+fn Timeline.heading(self) -> Text {
+  title = "Runs after {dated(@window.from)}, up to {dated(@window.until)}"
+  layout.heading(title, @window.clock, @window.from)
+}
+
+// It explains the lines that aren't valid jobs.
 fn Timeline.report(self) -> Report {
   Report { clock: @window.clock, start: @window.from, run_count: 0 }
 }
@@ -84,7 +90,7 @@ pub fn Timeline.print(self, lines: [Str], add: fn([u8]) fails io.Error) -> Int {
 
   slots = lines.map(slot_of)
   tally = Tally.of(@window, slots)
-  add(@report().heading(@window.until))
+  add(@heading())
   mistakes = @print_other_lines(lines, slots, tally, add)
   @print_entries(lines, slots, tally, add)
   print_totals(tally.total, tally.busiest, add)

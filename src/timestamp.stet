@@ -83,11 +83,15 @@ pub fn time_text(reading: Reading) -> Text {
   hours_and_minutes(calendar.hour_of(reading), calendar.minute_of(reading))
 }
 
+pub fn date_and_time(reading: Reading) -> Text {
+  "{calendar.date_of(reading)} {time_text(reading)}"
+}
+
 pub fn offset_text(offset: Offset) -> Text {
   sign = if offset < 0 { "-" } else { "+" }
   sign + hours_and_minutes(offset.abs() / 60, offset.abs() % 60)
 }
 
 pub fn text(reading: Reading, offset: Offset) -> Text {
-  "{calendar.date_of(reading)} {time_text(reading)} {offset_text(offset)}"
+  "{date_and_time(reading)} {offset_text(offset)}"
 }

@@ -1,10 +1,20 @@
-// Points out the parts of a line that probably don't do what their author meant.
+// Points out what probably doesn't do what its author meant, in a line or in the list of changes.
 import time
+import ./clock { Clock, Instant }
 import ./crontab { Setting }
 import ./field { weekday_names }
 import ./gaps
 import ./schedule { Schedule }
+import ./timestamp { date_and_time, offset_text }
 import ./words { listed, month_name, ordinal }
+
+// A list whose changes are all over by the start may be out of date.
+pub fn about_clock(clock: Clock, start: Instant) -> Text? {
+  last = clock.periods[clock.periods.size - 1]
+  if not last.begins_with_jump() or last.start > start { return none }
+  (when, offset) = (date_and_time(last.jumped_from()), offset_text(last.offset))
+  "the last clock change listed is at {when}, so these times assume that the clock stays at {offset}."
+}
 
 spec fn has_no_repeat(warnings: [Text]) -> Bool {
   every later in 0..warnings.size {

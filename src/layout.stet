@@ -1,0 +1,39 @@
+// The layout that the explanations and the timeline share.
+import io
+import printf
+import ./calendar
+import ./clock { Clock, LocalTime }
+import ./warnings
+import ./words
+
+pub const never_runs = "Never, since none of its dates exists."
+
+// The top of the output, with any warning about the clock below it.
+pub fn heading(title: Str, clock: Clock, start: LocalTime) -> Text {
+  warning = warnings.about_clock(clock, start.instant()) else return "{title}\n"
+  "{title}\nWarning: {warning}\n"
+}
+
+// Begins what's said of a line, with the warnings that come before its other rows.
+pub fn print_heading(line_number: Int, text: Str, warned: [Text], add: fn([u8]) fails io.Error) {
+  add("\n{line_heading(line_number, text)}\n")
+  for warning in warned { add(row("Warning", warning)) }
+}
+
+pub fn remarked(text: Str, remark: Text?) -> Text {
+  if remark is some(said) { "{text}  ({said})" } else { text }
+}
+
+pub fn line_heading(line_number: Int, text: Str) -> Text {
+  "Line {line_number}: {printable(text.trim())}"
+}
+
+pub fn row(label: Str, text: Str) -> Text { "  {label.pad_end(9)}{printable(text)}\n" }
+
+// An inherited file could hold anything, including a terminal's escape codes.
+fn printable(text: Str) -> Text { printf.replace_control_chars(text.replace("\t", " ")) }
+
+pub fn dated(time: LocalTime) -> Text {
+  weekday = words.weekday_name(calendar.date_of(time.reading).weekday())
+  "{weekday.first_bytes(3)} {time.text()}"
+}
