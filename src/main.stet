@@ -31,6 +31,9 @@ Options is cli.Cli {
 
 type BadInput { message: Text }
 
+// Both views list the runs after this time, on this clock.
+type Start { clock: Clock, time: LocalTime }
+
 fn read_clock(path: Path) -> Clock? {
   Clock.parse(io.read(path).utf8_lossy()) catch clock.ChangeError(e) {
     fail BadInput { message: "--changes, line {e.line_number}: {e.problem.message}" }
@@ -57,12 +60,10 @@ spec fn is_clock_for(local_clock: Clock, lines: [Str], from: Timestamp) -> Bool 
   }
 }
 
-fn prepare_report(options: Options) -> Report {
-  // The runs start from the one instant that --from means on the report's clock.
+fn prepare_start(options: Options) -> Start {
+  // The runs start from the one instant that --from means on the local clock.
   claim if succeeds {
-    timestamp.parse(options.from) is some(from)
-      and result.clock.is_time_of(from, result.start)
-      and result.run_count == (options.count else default_run_count)
+    timestamp.parse(options.from) is some(from) and result.clock.is_time_of(from, result.time)
   }
 
   // That clock is the one that the file of changes describes.
@@ -79,25 +80,25 @@ fn prepare_report(options: Options) -> Report {
   from = parse_time("--from", options.from)
   changing = if options.changes is some(file) { read_clock(file.path()) } else { none }
   local_clock = changing else Clock.steady(from.offset else 0)
-  start = locate_time("--from", local_clock, from)
-  Report { clock: local_clock, start, run_count: options.count else default_run_count }
+  time = locate_time("--from", local_clock, from)
+  Start { clock: local_clock, time }
 }
 
-fn prepare_window(report: Report, until_text: Str) -> Window {
+fn prepare_window(start: Start, until_text: Str) -> Window {
   // It begins where the explanations would, and ends at the one instant that --until means.
   claim if succeeds {
-    result.clock == report.clock
-      and result.from == report.start
+    result.clock == start.clock
+      and result.from == start.time
       and timestamp.parse(until_text) is some(stamp)
-      and report.clock.is_time_of(stamp, result.until)
+      and start.clock.is_time_of(stamp, result.until)
   }
 
-  until = locate_time("--until", report.clock, parse_time("--until", until_text))
-  if not window.is_allowed(report.start, until) {
+  until = locate_time("--until", start.clock, parse_time("--until", until_text))
+  if not window.is_allowed(start.time, until) {
     fail BadInput { message: "--until has to be from one minute to 366 days after --from" }
   }
 
-  Window { clock: report.clock, from: report.start, until }
+  Window { clock: start.clock, from: start.time, until }
 }
 
 fn read_crontab(file: cli.FileOrDash?) -> Text {
@@ -114,9 +115,11 @@ fn read_crontab(file: cli.FileOrDash?) -> Text {
 fn print_explanations(options: Options) -> Int {
   // Each line is explained in turn, under its own number, whatever was wrong with those above it.
   claim before Report.explain(report, line_number, text, _) {
-    last prepare_report(given) returned prepared
+    last prepare_start(given) returned prepared
       and given == options
-      and prepared == report
+      and report.clock == prepared.clock
+      and report.start == prepared.time
+      and report.run_count == (options.count else default_run_count)
       and line_number == Report.explain.calls.size + 1
       and last read_crontab returned input
       and input.lines().get(line_number - 1) == text
@@ -128,7 +131,13 @@ fn print_explanations(options: Options) -> Int {
 
   claim if succeeds { (result > 0) == (Report.explain returned false) }
 
-  report = prepare_report(options)
+  start = prepare_start(options)
+  report = Report {
+    clock: start.clock,
+    start: start.time,
+    run_count: options.count else default_run_count,
+  }
+
   input = read_crontab(options.file)
   var mistakes = 0
   io.with_stdout(add => {
@@ -146,7 +155,7 @@ fn print_timeline(options: Options, until: Str) -> Int {
   // The one timeline that's printed is of the whole input, in the window that was asked for.
   claim if succeeds { Timeline.print.calls.size == 1 }
   claim before Timeline.print(printed, lines, _) {
-    last prepare_report(given) returned prepared
+    last prepare_start(given) returned prepared
       and given == options
       and last prepare_window(prepared, until) returned asked
       and printed == Timeline { window: asked, fold_above: options.count }
@@ -155,7 +164,7 @@ fn print_timeline(options: Options, until: Str) -> Int {
   }
 
   timeline = Timeline {
-    window: prepare_window(prepare_report(options), until),
+    window: prepare_window(prepare_start(options), until),
     fold_above: options.count,
   }
 
