@@ -1,4 +1,4 @@
-import ./examples { clock_of, new_york_changes, time_on }
+import ./helpers { clock_of, new_york_changes, time_on }
 
 fn in_new_york(text: Str) -> Text { time_on(clock_of(new_york_changes), text).text() }
 

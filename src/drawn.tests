@@ -32,6 +32,14 @@ pub fn Drawn.expression(self) -> Text {
   [0, 1, 2, 3, 4].map(position => @items(position).map(item => item.0).join(",")).join(" ")
 }
 
+// Opens up the day, the month and the weekday, since most drawn dates would leave no runs to
+// compare.
+pub fn Drawn.made_daily(self) -> Drawn {
+  var daily = self
+  for position in 2..5 { daily.fields[position].first.form = :star }
+  daily
+}
+
 fn Drawn.begins_with_star(self, position: Int) -> Bool {
   @fields[position].first.form is :star | :star_step
 }

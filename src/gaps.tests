@@ -1,6 +1,6 @@
 import ./calendar { Reading, minutes_per_day }
 import ./drawn { Drawn }
-import ./examples { new_year, runs_between }
+import ./helpers { new_year, runs_between }
 import ./listener { values_in }
 import ./search { first_match }
 

@@ -1,4 +1,4 @@
-import ./examples { clock_of, new_york_changes, time_on }
+import ./helpers { clock_of, new_york_changes, time_on }
 
 fn effects_of(
   expression: Str,

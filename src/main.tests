@@ -1,7 +1,7 @@
 // Runs the real main on a simulated machine, for the tests in command/, which has a file for each
 // topic.
 import server/scenarios { CommandResult, run_command }
-import ./examples { new_york_changes }
+import ./helpers { new_york_changes }
 
 const crlf_changes = "{new_york_changes}\n".replace("\n", "\r\n")
 

@@ -2,7 +2,43 @@ import time { Date }
 import ./changes { Changes, Jump, Minutes }
 import ./daemon { Diary }
 import ./drawn { Drawn, Item, Items }
-import ./examples { clock_of, new_york_changes, time_on }
+import ./helpers { clock_of, new_york_changes, time_on }
+
+// Whether the lines are free of mistakes, and all that's printed for them.
+pub fn outcome(report: Report, lines: [Str]) -> (Bool, Text) {
+  var is_good = true, printed = ""
+  for index, line in lines {
+    if not report.explain(index + 1, line, bytes => printed.add(bytes.utf8_lossy())) {
+      is_good = false
+    }
+  }
+
+  (is_good, printed)
+}
+
+// All that's printed for a line, which mustn't have a mistake.
+fn explanation(report: Report, line: Str) -> Text {
+  (is_good, printed) = outcome(report, [line])
+  expect is_good
+  printed
+}
+
+// The text of the rows that have the label, and of the unlabeled ones below them.
+fn rows_labeled(report: Report, label: Str, line: Str) -> List<Text> {
+  var rows = List<Text>(), is_wanted = false
+  for row in explanation(report, line).lines() {
+    if not row.starts_with("   ") { is_wanted = row.starts_with("  {label} ") }
+    if is_wanted { rows.push(row[11..]) }
+  }
+
+  rows
+}
+
+// For tests in which the clock and the start don't matter.
+pub fn usual_report() -> Report {
+  clock = Clock.steady(0)
+  Report { clock, start: time_on(clock, "2027-01-06 12:00"), run_count: 1 }
+}
 
 // A cron daemon in New York, which wakes each minute from one day in 2027 to another. It returns
 // the times at which it starts the job.
@@ -63,18 +99,6 @@ test "lists the runs that a daemon would start" (original: Drawn, in_spring: Boo
   expect listed == expected
 }
 
-// The text of the rows that have the label, and of the unlabeled ones below them.
-fn rows_labeled(label: Str, report: Report, line: Str) -> List<Text> {
-  var rows = List<Text>(), is_wanted = false
-  expect report.explain(1, line, bytes => {
-    row = bytes.utf8_lossy()
-    if not row.starts_with("   ") { is_wanted = row.starts_with("  {label} ") }
-    if is_wanted { rows.push(row[11..].trim_end()) }
-  })
-
-  rows
-}
-
 // The report starts `delay` minutes after one of the jumps.
 fn expect_rows_of_a_daemon(drawn: Drawn, changes: Changes, after_second: Bool, delay: Minutes) {
   job = drawn.job()
@@ -87,9 +111,9 @@ fn expect_rows_of_a_daemon(drawn: Drawn, changes: Changes, after_second: Bool, d
   start = time_on(clock, time.format(played.start + 1m * after))
   report = Report { clock, start, run_count: runs.size }
   expect report.heading() == "Runs after {diary.time_at(after)}\n{diary.stale_warning_at(after)}"
-  expect rows_labeled("Runs", report, line).filter(row => not row.starts_with("Never")) == runs
-  expect rows_labeled("Clock", report, line) == jumps
-  expect rows_labeled("Clock", Report { ..report, run_count: 0 }, line) == jumps
+  expect rows_labeled(report, "Runs", line).filter(row => not row.starts_with("Never")) == runs
+  expect rows_labeled(report, "Clock", line) == jumps
+  expect rows_labeled(Report { ..report, run_count: 0 }, "Clock", line) == jumps
 }
 
 test "the runs, their remarks and the Clock rows say what a daemon does" (
@@ -99,12 +123,7 @@ test "the runs, their remarks and the Clock rows say what a daemon does" (
   after_second: Bool,
   delay: Minutes,
 ) {
-  // Most drawn dates would leave nothing to compare.
-  var drawn = original
-  if is_daily {
-    for position in 2..5 { drawn.fields[position].first.form = :star }
-  }
-
+  drawn = if is_daily { original.made_daily() } else { original }
   expect_rows_of_a_daemon(drawn, changes, after_second, delay)
 }
 
@@ -138,31 +157,16 @@ test "a damaged line is explained or refused, without a panic" (at: u8, junk: Te
   cut = Int(at) % good.size
   clock = clock_of(new_york_changes)
   report = Report { clock, start: time_on(clock, "2027-03-13 12:00"), run_count: 2 }
-  _ = report.explain(1, good[..cut] + junk + good[cut + 1..], _ => {})
+  _ = outcome(report, [good[..cut] + junk + good[cut + 1..]])
 }
 
 const no_job = "  Warning  Cron takes this whole line as a setting, so it runs no job.\n"
 const other_zone = "  Warning  This time zone isn't applied to the runs listed below.\n"
 
-// Whether the line is free of mistakes, and all that's printed for it.
-fn outcome(line: Str) -> (Bool, Text) {
-  clock = Clock.steady(0)
-  report = Report { clock, start: time_on(clock, "2027-01-06 12:00"), run_count: 1 }
-  var printed = ""
-  is_good = report.explain(1, line, bytes => printed.add(bytes.utf8_lossy()))
-  (is_good, printed)
-}
-
-fn explanation(line: Str) -> Text {
-  (is_good, printed) = outcome(line)
-  expect is_good
-  printed
-}
-
 // A setting gets its warnings and nothing else, or is passed over if it has none.
 fn expect_setting(line: Str, rows: Str) {
   heading = if rows.is_empty() { "" } else { "\nLine 1: {line.trim().replace("\t", " ")}\n" }
-  expect (line, explanation(line)) == (line, heading + rows)
+  expect (line, explanation(usual_report(), line)) == (line, heading + rows)
 }
 
 fn expect_job_noticed(job: Str) {
@@ -228,7 +232,7 @@ test "a line's shorthand is never rewritten as anything longer" {
     ("@annually", "@yearly"),
   )
 
-  expect explanation("{written} run").contains("\n  Compact  {compact_row}\n")
+  expect explanation(usual_report(), "{written} run").contains("\n  Compact  {compact_row}\n")
 }
 
 const one_line =
@@ -251,10 +255,10 @@ test "a carriage return inside any line adds a first row, and changes nothing el
   padded = " \t{line}\t "
   for at in 0..=padded.size {
     twin = "{padded[..at]}\u{C}{padded[at..]}"
-    (is_good, usual) = outcome(twin)
+    (is_good, usual) = outcome(usual_report(), [twin])
     heading = "\nLine 1: {twin.trim().replace("\u{C}", "\u{FFFD}")}\n"
     is_inside = 2 < at < padded.size - 2
     expected = if is_inside { heading + one_line + usual.trim_prefix(heading) } else { usual }
-    expect outcome(twin.replace("\u{C}", "\r")) == (is_good, expected)
+    expect outcome(usual_report(), [twin.replace("\u{C}", "\r")]) == (is_good, expected)
   }
 }

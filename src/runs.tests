@@ -1,7 +1,7 @@
 import time
 import zone
 import ./calendar
-import ./examples { clock_of, new_york_changes, time_on }
+import ./helpers { clock_of, new_york_changes, time_on }
 import ./timestamp
 
 fn runs_after(schedule: Schedule, clock: Clock, start: Instant, count: Int) -> List<LocalTime> {

@@ -2,7 +2,8 @@ import time
 import ./changes { Changes, Minutes, Played }
 import ./daemon { Diary }
 import ./drawn { Drawn, Item }
-import ./examples { clock_of, new_york_changes, time_on }
+import ./helpers { clock_of, new_york_changes, time_on }
+import ./report { outcome, usual_report }
 
 // The timeline in New York, without its heading.
 fn timeline_of(
@@ -155,17 +156,6 @@ test "a limit of 0 folds every job that runs, and leaves the totals" {
     """
 }
 
-fn explanations_of(lines: [Str]) -> Text {
-  clock = clock_of(new_york_changes)
-  report = Report { clock, start: time_on(clock, "2027-01-06 12:00"), run_count: 0 }
-  var printed = ""
-  for index, line in lines {
-    _ = report.explain(index + 1, line, bytes => printed.add(bytes.utf8_lossy()))
-  }
-
-  printed
-}
-
 // Each Warning row, with the heading that it's under.
 fn warnings_in(printed: Str) -> List<(Text, Text)> {
   var found = List<(Text, Text)>(), heading = ""
@@ -175,6 +165,10 @@ fn warnings_in(printed: Str) -> List<(Text, Text)> {
   }
 
   found
+}
+
+fn warnings_in_explanations(lines: [Str]) -> List<(Text, Text)> {
+  warnings_in(outcome(usual_report(), lines).1)
 }
 
 // A model of the timeline, from what a daemon did for each line. It covers ticks
@@ -199,7 +193,7 @@ fn Night.expected(self, fold_above: Size?) -> Text {
   var folded = Set<Int>()
   for index, diary in @diaries {
     ran = @ticks().filter(at => diary.ran_at(at))
-    warned = warnings_in(explanations_of([@lines[index]])).map(((_, said)) => "{said}\n")
+    warned = warnings_in_explanations([@lines[index]]).map(((_, said)) => "{said}\n")
     top = "\nLine {index + 1}: {@lines[index]}\n{warned.join("")}"
     if ran.is_empty() {
       text.add("{top}  Runs     None in this window.\n")
@@ -252,17 +246,13 @@ data DrawnLine { drawn: Drawn, is_daily: Bool, is_hourly: Bool }
 type DrawnLines = List<DrawnLine> where 1 <= it.size <= 5
 
 // Most drawn dates and hours would leave nothing to compare.
-fn DrawnLine.expression(self) -> Drawn {
+fn DrawnLine.opened_up(self) -> Drawn {
   var drawn = @drawn
   if @is_hourly {
     drawn.fields[1].second = Item { form: :range, a: 0, b: 23, step: 0 }
   }
 
-  if @is_daily {
-    for position in 2..5 { drawn.fields[position].first.form = :star }
-  }
-
-  drawn
+  if @is_daily { drawn.made_daily() } else { drawn }
 }
 
 // Each end of the window is some minutes after one of the jumps.
@@ -272,7 +262,7 @@ test "the timeline says what a daemon does, and folding leaves its totals alone"
   ends: [(Bool, Minutes); 2],
   limit: Limit,
 ) {
-  drawn = lines.map(line => line.expression())
+  drawn = lines.map(line => line.opened_up())
   played = changes.played_near(drawn[0].job())
   ticks = ends.map(((is_second, delay)) => played.jumps[Int(is_second)] + delay).sorted()
   night = Night {
@@ -316,7 +306,7 @@ type DrawnFile = List<FileLine> where it.size <= 6
 
 fn FileLine.text(self) -> Text {
   command = if @has_return { " dump\r@daily copy" } else { "" }
-  "{@opening.text}{@fields.expression().expression()}{command}"
+  "{@opening.text}{@fields.opened_up().expression()}{command}"
 }
 
 test "a line has the same warnings in a timeline as in the explanations" (
@@ -326,7 +316,7 @@ test "a line has the same warnings in a timeline as in the explanations" (
   input = file.map(line => line.text()).join("\n")
   mistakes = file.count(line => line.opening is :mistake)
   printed = timeline_of(input, "2027-01-06 12:00", "2027-01-06 15:00", mistakes, fold_above)
-  expect warnings_in(printed) == warnings_in(explanations_of(input.lines()))
+  expect warnings_in(printed) == warnings_in_explanations(input.lines())
 
   headings = printed.lines().filter(line => line.starts_with("Line "))
   expect headings.all(heading => headings.count(other => other == heading) == 1)

@@ -1,6 +1,6 @@
 import ./calendar
 import ./drawn { Drawn }
-import ./examples { new_year, runs_between }
+import ./helpers { new_year, runs_between }
 import ./listener { values_in }
 
 const either_day =
