@@ -40,65 +40,6 @@ pub fn usual_report() -> Report {
   Report { clock, start: time_on(clock, "2027-01-06 12:00"), run_count: 1 }
 }
 
-// A cron daemon in New York, which wakes each minute from one day in 2027 to another. It returns
-// the times at which it starts the job.
-fn daemon_runs(drawn: Drawn, start: Moment, end: Moment) -> List<Text> {
-  summer = Date { year: 2027, month: 3, day: 14 }.start_of_day() + 7h
-  winter = Date { year: 2027, month: 11, day: 7 }.start_of_day() + 6h
-  job = drawn.job()
-
-  var started = List<Text>(), now = start, handled: Moment? = none
-  while now < end {
-    now += 1m
-    behind = if summer <= now < winter { 4 } else { 5 }
-    wall = now - 1h * behind
-
-    // For fixed times, it catches up on each minute that it hasn't handled yet.
-    var due = if job.has_fixed_times and handled is some(latest) { latest + 1m } else { wall }
-    var is_due = false
-    while due <= wall {
-      if job.is_due(due) { is_due = true }
-      handled = due
-      due += 1m
-    }
-
-    if is_due {
-      started.push("{time.date(wall)} {time.format(wall)[11..16]} -0{behind}:00")
-    }
-  }
-
-  started
-}
-
-test "lists the runs that a daemon would start" (original: Drawn, in_spring: Bool, all_year: Bool) {
-  // Most drawn months would leave nothing to compare.
-  var drawn = original
-  if all_year { drawn.fields[3].first.form = :star }
-
-  start = (if in_spring {
-    time.parse("2027-03-12T12:00:00Z")
-  } else {
-    time.parse("2027-11-05T12:00:00Z")
-  }) else panic("bad time")
-
-  end = start + 96h
-  expected = daemon_runs(drawn, start, end)
-
-  clock = clock_of(new_york_changes)
-  report = Report { clock, start: time_on(clock, time.format(start)), run_count: expected.size + 1 }
-  var listed = List<Text>()
-  expect report.explain(1, drawn.expression(), bytes => {
-    line = bytes.utf8_lossy()
-    if line.slice(15, 38) is some(run)
-        and time.parse("{run[..16]}:00{run[17..]}") is some(moment)
-        and moment <= end {
-      listed.push(run)
-    }
-  })
-
-  expect listed == expected
-}
-
 // The report starts `delay` minutes after one of the jumps.
 fn expect_rows_of_a_daemon(drawn: Drawn, changes: Changes, after_second: Bool, delay: Minutes) {
   job = drawn.job()
@@ -125,6 +66,43 @@ test "the runs, their remarks and the Clock rows say what a daemon does" (
 ) {
   drawn = if is_daily { original.made_daily() } else { original }
   expect_rows_of_a_daemon(drawn, changes, after_second, delay)
+}
+
+// What a clock in New York shows at `start`, which is in 2027, and in each minute up to `end`.
+fn new_york_walls(start: Moment, end: Moment) -> List<Moment> {
+  summer = Date { year: 2027, month: 3, day: 14 }.start_of_day() + 7h
+  winter = Date { year: 2027, month: 11, day: 7 }.start_of_day() + 6h
+  List.filled_by((end - start).seconds() / 60 + 1, at => {
+    now = start + 1m * at
+    now - if summer <= now < winter { 4h } else { 5h }
+  })
+}
+
+// Most drawn clocks run for only hours. This one runs for four days, so the day fields count too.
+test "the runs are a daemon's over the days around New York's changes" (
+  original: Drawn,
+  in_spring: Bool,
+  all_year: Bool,
+) {
+  // Most drawn months would leave nothing to compare.
+  var drawn = original
+  if all_year { drawn.fields[3].first.form = :star }
+
+  from = if in_spring { "2027-03-12T12:00:00Z" } else { "2027-11-05T12:00:00Z" }
+  start = time.parse(from) else panic("bad time")
+  end = start + 96h
+  expected = Diary.keep(drawn.job(), start, new_york_walls(start, end)).runs_after(0)
+
+  // It asks for one run more, which mustn't be within those days.
+  clock = clock_of(new_york_changes)
+  report = Report { clock, start: time_on(clock, from), run_count: expected.size + 1 }
+  listed = rows_labeled(report, "Runs", drawn.expression()).filter(row => {
+    row.slice(4, 27) is some(run)
+      and time.parse("{run[..16]}:00{run[17..]}") is some(moment)
+      and moment <= end
+  })
+
+  expect listed == expected
 }
 
 fn alone(first: Item) -> Items { Items { first, second: none, third: none } }
