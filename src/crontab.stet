@@ -1,15 +1,31 @@
-// Tells apart the kinds of line in a crontab.
-import ./schedule { Schedule }
+// Reads a line of a crontab, once, into all that the rest of the program needs of it.
+import ./schedule { ParseError, Schedule }
 
-pub type Line =
-  | ignored  // a blank line, a comment, or a setting that has no warning of its own
+pub data Line { text: Str, kind: Kind }
+
+pub type Kind =
+  | comment  // or a blank line
   | setting(Setting)
   | at_startup
-  | unknown_shorthand(Text)
+  | mistake(Mistake)
   | job(Job)
 
-// The expression has one space between its fields, which haven't been checked yet.
-pub data Job { expression: Text, command: Text }
+// The expression has one space between its five fields, and may have been written as a shorthand.
+pub type Job {
+  pub readonly expression: Text,
+  pub readonly schedule: Frozen<Schedule>,
+  pub readonly command: Str,
+}
+  claim Schedule.parse(@expression) returns parsed and identical(@schedule.value, parsed)
+
+pub type Mistake = unknown_shorthand(Text) | bad_expression(Text, ParseError)
+
+pub fn Mistake.message(self) -> Text {
+  match self {
+    :unknown_shorthand(word) => "there's no shorthand \"{word}\""
+    :bad_expression(_, error) => error.message()
+  }
+}
 
 pub data Setting {
   is_time_zone: Bool,  // It moves the jobs below it to another clock.
@@ -30,28 +46,61 @@ pub table shorthand(word: Str) -> Str? {
 // The five fields that a schedule stands for, whichever way it's written.
 pub spec fn five_fields(written: Str) -> Str { shorthand(written) else written }
 
-pub fn Line.parse(line: Str) -> Line {
-  // No job is mistaken for a comment or a setting, whatever its command holds.
-  spec first = line.trim().bytes.first()
-  claim if first is some('0'..='9' | '*') { result is :job(_) }
-  claim if first == '@' { result is :job(_) | :at_startup | :unknown_shorthand(_) }
+pub fn Line.parse(text: Str) -> Line {
+  claim result.text == text
 
-  text = line.trim()
-  if text.is_empty() or text.starts_with("#") { return :ignored }
+  // No job is mistaken for a comment or a setting, whatever its command holds.
+  spec first = text.trim().bytes.first()
+  claim if first is some('0'..='9' | '*') {
+    result.kind is :job(_) | :mistake(:bad_expression(_, _))
+  }
+
+  claim if first == '@' { result.kind is :job(_) | :at_startup | :mistake(_) }
+
+  // A job is only refused if it can't be read.
+  claim if result.kind is :mistake(:bad_expression(expression, _)) {
+    Schedule.parse(expression) fails
+  }
+
+  Line { text, kind: kind_of(text.trim()) }
+}
+
+pub fn Line.is_mistake(self) -> Bool { @kind is :mistake(_) }
+
+// Only a job has one.
+pub fn Line.schedule(self) -> Frozen<Schedule>? {
+  claim if @kind is :job(job) {
+    result is some(held) and identical(held, job.schedule)
+  } else {
+    result is none
+  }
+
+  if @kind is :job(job) { job.schedule } else { none }
+}
+
+fn kind_of(text: Str) -> Kind {
+  if text.is_empty() or text.starts_with("#") { return :comment }
   if split_setting(text) is some((name, value)) {
-    setting = Setting { is_time_zone: name == "CRON_TZ", looks_like_job: holds_schedule(value) }
-    return if setting.is_time_zone or setting.looks_like_job { :setting(setting) } else { :ignored }
+    return :setting(Setting {
+      is_time_zone: name == "CRON_TZ",
+      looks_like_job: holds_schedule(value),
+    })
   }
 
   if not text.starts_with("@") {
     (expression, command) = split_after_words(text, 5)
-    return :job(Job { expression, command })
+    return job_or_mistake(expression, command)
   }
 
   (word, command) = split_after_words(text, 1)
   if word == "@reboot" { return :at_startup }
-  expression = shorthand(word) else return :unknown_shorthand(word)
-  :job(Job { expression, command })
+  expression = shorthand(word) else return :mistake(:unknown_shorthand(word))
+  job_or_mistake(expression, command)
+}
+
+fn job_or_mistake(take expression: Text, command: Str) -> Kind {
+  schedule = Schedule.parse(expression) catch e { return :mistake(:bad_expression(expression, e)) }
+  :job(Job { expression, schedule: Frozen.of(schedule), command })
 }
 
 // Returns MAILTO and root for `MAILTO = root`.
@@ -85,7 +134,7 @@ fn is_expression(text: Str) -> Bool {
 }
 
 // Returns up to `count` words, joined by spaces, and the rest of the text as it was written.
-fn split_after_words(text: Str, count: Int) -> (Text, Text) {
+fn split_after_words(text: Str, count: Int) -> (Text, Str) {
   var words = List<Str>(), rest = text
   while words.size < count and not rest.is_empty() {
     end = rest.find_in(blanks) else rest.size

@@ -1,23 +1,28 @@
 import ./drawn { Drawn }
 
-fn job(expression: Str, command: Str) -> Line { :job(Job { expression, command }) }
+fn job(expression: Str, command: Str) -> Kind {
+  :job(Job { expression, schedule: Frozen.of(Schedule.parse(expression)), command })
+}
 
 test "a job's fields are split from its command" {
-  expect Line.parse(" 0\t2  * * *   A=1  backup # all") == job("0 2 * * *", "A=1  backup # all")
-  expect Line.parse("0 2 * * *") == job("0 2 * * *", "")
-  expect Line.parse("0 2 *") == job("0 2 *", "")
+  expect Line.parse(" 0\t2  * * *   A=1  backup # all").kind
+    == job("0 2 * * *", "A=1  backup # all")
+  expect Line.parse("0 2 * * *").kind == job("0 2 * * *", "")
+  expect Line.parse("0 2 *").kind == :mistake(:bad_expression("0 2 *", :field_count(3)))
 }
 
 test "comments, blank lines and settings aren't jobs" {
-  expect Line.parse(each("", " \t", "  # 0 2 * * *", "MAILTO=root", "_PATH2 = /bin")) == :ignored
-  expect Line.parse("CRON_TZ=Asia/Tokyo")
+  expect Line.parse(each("", " \t", "  # 0 2 * * *")).kind == :comment
+  expect Line.parse(each("MAILTO=root", "_PATH2 = /bin")).kind
+    == :setting(Setting { is_time_zone: false, looks_like_job: false })
+  expect Line.parse("CRON_TZ=Asia/Tokyo").kind
     == :setting(Setting { is_time_zone: true, looks_like_job: false })
 }
 
 test "shorthands stand for five fields" {
-  expect Line.parse("@weekly\trotate logs") == job("0 0 * * 0", "rotate logs")
-  expect Line.parse("@reboot start") == :at_startup
-  expect Line.parse("@often start") == :unknown_shorthand("@often")
+  expect Line.parse("@weekly\trotate logs").kind == job("0 0 * * 0", "rotate logs")
+  expect Line.parse("@reboot start").kind == :at_startup
+  expect Line.parse("@often start").kind == :mistake(:unknown_shorthand("@often"))
 }
 
 test "each shorthand is the one in crontab(5)" {
@@ -31,7 +36,7 @@ test "each shorthand is the one in crontab(5)" {
     ("@annually", "0 0 1 1 *"),
   )
 
-  expect Line.parse("{word} run") == job(expression, "run")
+  expect Line.parse("{word} run").kind == job(expression, "run")
 }
 
 // The proofs start from the expression that a line was read as.
@@ -42,5 +47,5 @@ test "any five fields are found, whatever the spacing and the command" (
 ) {
   blank = if has_tabs { "\t \t" } else { " " }
   line = "{blank}{drawn.expression().replace(" ", blank)}{blank}{command}"
-  expect Line.parse(line) == job(drawn.expression(), command.trim())
+  expect Line.parse(line).kind == job(drawn.expression(), command.trim())
 }

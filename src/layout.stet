@@ -3,6 +3,7 @@ import io
 import printf
 import ./calendar
 import ./clock { Clock, LocalTime }
+import ./crontab { Line }
 import ./warnings
 import ./words
 
@@ -14,9 +15,19 @@ pub fn heading(title: Str, clock: Clock, start: LocalTime) -> Text {
   "{title}\nWarning: {warning}\n"
 }
 
+// Prints a line that isn't a job. A comment or a setting is shown only if it has a warning.
+pub fn print_non_job(line_number: Int, line: Line, add: fn([u8]) fails io.Error) {
+  var warned = warnings.about_text(line.text)
+  if line.kind is :setting(setting) { warned += warnings.about_setting(setting) }
+  if line.kind is :comment | :setting(_) and warned.is_empty() { return }
+  print_heading(line_number, line, warned, add)
+  if line.kind is :at_startup { add(row("Means", "Once, when cron starts.")) }
+  if line.kind is :mistake(mistake) { add(row("Error", mistake.message())) }
+}
+
 // Begins what's said of a line, with the warnings that come before its other rows.
-pub fn print_heading(line_number: Int, text: Str, warned: [Text], add: fn([u8]) fails io.Error) {
-  add("\n{line_heading(line_number, text)}\n")
+pub fn print_heading(line_number: Int, line: Line, warned: [Text], add: fn([u8]) fails io.Error) {
+  add("\n{line_heading(line_number, line)}\n")
   for warning in warned { add(row("Warning", warning)) }
 }
 
@@ -24,8 +35,8 @@ pub fn remarked(text: Str, remark: Text?) -> Text {
   if remark is some(said) { "{text}  ({said})" } else { text }
 }
 
-pub fn line_heading(line_number: Int, text: Str) -> Text {
-  "Line {line_number}: {printable(text.trim())}"
+pub fn line_heading(line_number: Int, line: Line) -> Text {
+  "Line {line_number}: {printable(line.text.trim())}"
 }
 
 pub fn row(label: Str, text: Str) -> Text { "  {label.pad_end(9)}{printable(text)}\n" }

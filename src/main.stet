@@ -5,6 +5,7 @@ import cli
 import io
 import system
 import ./clock { Clock, LocalTime }
+import ./crontab { Line }
 import ./report { Report }
 import ./timeline { Timeline }
 import ./timestamp { Timestamp }
@@ -111,10 +112,14 @@ fn read_crontab(file: cli.FileOrDash?) -> Text {
   io.reader_or_stdin(file?.path()).read_all().utf8_lossy()
 }
 
+spec fn mistakes_in(lines: [Str]) -> Int {
+  lines.count(text => Line.parse(text).kind is :mistake(_))
+}
+
 // Returns the number of lines that have mistakes.
 fn print_explanations(options: Options) -> Int {
   // Each line is explained in turn, under its own number, whatever was wrong with those above it.
-  claim before Report.explain(report, line_number, text, _) {
+  claim before Report.explain(report, line_number, line, _) {
     last prepare_start(given) returned prepared
       and given == options
       and report.clock == prepared.clock
@@ -122,14 +127,17 @@ fn print_explanations(options: Options) -> Int {
       and report.run_count == (options.count else default_run_count)
       and line_number == Report.explain.calls.size + 1
       and last read_crontab returned input
-      and input.lines().get(line_number - 1) == text
+      and input.lines().get(line_number - 1) is some(text)
+      and line == Line.parse(text)
   }
 
   claim if succeeds {
     last read_crontab returned input and Report.explain.calls.size == input.lines().size
   }
 
-  claim if succeeds { (result > 0) == (Report.explain returned false) }
+  claim if succeeds {
+    last read_crontab returned input and result == mistakes_in(input.lines())
+  }
 
   start = prepare_start(options)
   report = Report {
@@ -142,8 +150,10 @@ fn print_explanations(options: Options) -> Int {
   var mistakes = 0
   io.with_stdout(add => {
     add(report.heading())
-    for index, line in input.lines() {
-      if not report.explain(index + 1, line, add) { mistakes += 1 }
+    for position, text in input.lines() {
+      line = Line.parse(text)
+      report.explain(position + 1, line, add)
+      if line.is_mistake() { mistakes += 1 }
     }
   })
 
@@ -160,7 +170,11 @@ fn print_timeline(options: Options, until: Str) -> Int {
       and last prepare_window(prepared, until) returned asked
       and printed == Timeline { window: asked, fold_above: options.count }
       and last read_crontab returned input
-      and lines == input.lines()
+      and lines == input.lines().map(Line.parse)
+  }
+
+  claim if succeeds {
+    last read_crontab returned input and result == mistakes_in(input.lines())
   }
 
   timeline = Timeline {
@@ -169,9 +183,9 @@ fn print_timeline(options: Options, until: Str) -> Int {
   }
 
   input = read_crontab(options.file)
-  var mistakes = 0
-  io.with_stdout(add => { mistakes = timeline.print(input.lines(), add) })
-  mistakes
+  lines = input.lines().map(Line.parse)
+  io.with_stdout(add => timeline.print(lines, add))
+  lines.count(line => line.is_mistake())
 }
 
 fn run(options: Options) -> Int {

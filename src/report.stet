@@ -5,7 +5,7 @@ import ./compact
 import ./crontab { Job, Line }
 import ./english
 import ./jumps
-import ./layout { dated, never_runs, print_heading, remarked, row }
+import ./layout { dated, never_runs, print_heading, print_non_job, remarked, row }
 import ./runs
 import ./schedule { Schedule }
 import ./search
@@ -15,63 +15,41 @@ pub data Report { clock: Clock, start: LocalTime, run_count: Size }
 
 pub fn Report.heading(self) -> Text { layout.heading("Runs after {dated(@start)}", @clock, @start) }
 
-// Passes the line's explanation to `add`, a row at a time. Returns false if the line has a mistake.
-pub fn Report.explain(self, line_number: Int, text: Str, add: fn([u8]) fails io.Error) -> Bool {
-  // A job gets its one explanation, and the only other mistake is an unknown shorthand.
-  claim if succeeds and Line.parse(text) is :job(job) {
+// Passes the line's explanation to `add`, a row at a time.
+pub fn Report.explain(self, line_number: Int, line: Line, add: fn([u8]) fails io.Error) {
+  // A job gets its one explanation.
+  claim if succeeds and line.kind is :job(job) {
     Report.explain_job.calls.size == 1
-      and any Report.explain_job(report, explained, _) returned is_good {
-        report == self and explained == job and is_good == result
+      and any Report.explain_job(report, explained, _) returned _ {
+        report == self and explained == job
       }
   }
 
-  claim if succeeds and Line.parse(text) is not :job(_) {
-    result == (Line.parse(text) is not :unknown_shorthand(_))
-  }
-
   // Nothing but a job gets runs, even if it looks like one.
-  claim if Line.parse(text) is not :job(_) { print_run never called }
+  claim if line.kind is not :job(_) { print_run never called }
 
-  line = Line.parse(text)
-  warned = warnings.about_text(text)
-  if line is not :ignored or not warned.is_empty() { print_heading(line_number, text, warned, add) }
-
-  match line {
-    :ignored => {}
-    :setting(setting) => for warning in warnings.about_setting(setting) {
-      add(row("Warning", warning))
-    }
-    :at_startup => add(row("Means", "Once, when cron starts."))
-    :unknown_shorthand(word) => {
-      add(row("Error", "there's no shorthand \"{word}\""))
-      return false
-    }
-    :job(job) => return @explain_job(job, add)
+  if line.kind is :job(job) {
+    print_heading(line_number, line, warnings.about_text(line.text), add)
+    @explain_job(job, add)
+  } else {
+    print_non_job(line_number, line, add)
   }
-
-  true
 }
 
-fn Report.explain_job(self, job: Job, add: fn([u8]) fails io.Error) -> Bool {
-  // A job is only refused if it can't be read.
-  claim if succeeds { result == (Schedule.parse(job.expression) succeeds) }
-
+fn Report.explain_job(self, job: Job, add: fn([u8]) fails io.Error) {
   // The rewrite that's printed is this job's own.
-  claim if succeeds and result { print_rewrite returned _ }
+  claim if succeeds { print_rewrite returned _ }
   claim before print_rewrite(text, _) {
-    Schedule.parse(job.expression) returns original
-      and Schedule.parse(crontab.five_fields(text)) returns printed
-      and compact.run_alike(printed, original)
-      and compact.adds_no_step_warning(printed, original)
+    Schedule.parse(crontab.five_fields(text)) returns printed
+      and compact.run_alike(printed, job.schedule)
+      and compact.adds_no_step_warning(printed, job.schedule)
   }
 
   claim before print_rewrite(text, _) { compact.is_no_longer(text, job.expression) }
 
   // Each run that's printed really happens after the start, and has the time that the clock shows.
   claim before print_run(run: run) {
-    Schedule.parse(job.expression) returns schedule
-      and @is_coming_run(schedule, run.instant())
-      and @clock.shows(run.instant(), run.reading)
+    @is_coming_run(job.schedule, run.instant()) and @clock.shows(run.instant(), run.reading)
   }
 
   // It's later than those above it, and every run before it has been printed.
@@ -79,24 +57,17 @@ fn Report.explain_job(self, job: Job, add: fn([u8]) fails io.Error) -> Bool {
     every print_run(run: above) returned _ { above.instant() < run.instant() }
   }
 
-  claim before print_run(run: run) {
-    Schedule.parse(job.expression) returns schedule
-      and @has_printed_runs_before(schedule, run.instant())
-  }
+  claim before print_run(run: run) { @has_printed_runs_before(job.schedule, run.instant()) }
 
   // As many are printed as were asked for, unless that's more than there are.
   claim print_run.calls.size <= @run_count
-  claim if succeeds and Schedule.parse(job.expression) returns schedule {
-    print_run.calls.size == @run_count or @has_printed_runs_before(schedule, clock.last_instant)
+  claim if succeeds {
+    print_run.calls.size == @run_count or @has_printed_runs_before(job.schedule, clock.last_instant)
   }
 
-  schedule = Schedule.parse(job.expression) catch e {
-    add(row("Error", e.message()))
-    return false
-  }
-
+  schedule = job.schedule.value
   add(row("Means", english.describe(schedule)))
-  rewritten = compact.rewrite(job.expression) catch _ { panic("it was parsed above") }
+  rewritten = compact.rewrite(job.expression) catch _ { panic("a job's expression can be read") }
   print_rewrite(rewritten, add)
   for warning in warnings.about(schedule, job.command) { add(row("Warning", warning)) }
   if search.can_fire(schedule) {
@@ -105,8 +76,6 @@ fn Report.explain_job(self, job: Job, add: fn([u8]) fails io.Error) -> Bool {
   } else {
     add(row("Runs", never_runs))
   }
-
-  true
 }
 
 spec fn Report.is_coming_run(self, schedule: Schedule, instant: Int) -> Bool {

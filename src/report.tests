@@ -7,10 +7,10 @@ import ./helpers { clock_of, new_york_changes, time_on }
 // Whether the lines are free of mistakes, and all that's printed for them.
 pub fn outcome(report: Report, lines: [Str]) -> (Bool, Text) {
   var is_good = true, printed = ""
-  for index, line in lines {
-    if not report.explain(index + 1, line, bytes => printed.add(bytes.utf8_lossy())) {
-      is_good = false
-    }
+  for position, text in lines {
+    line = Line.parse(text)
+    report.explain(position + 1, line, bytes => printed.add(bytes.utf8_lossy()))
+    if line.is_mistake() { is_good = false }
   }
 
   (is_good, printed)

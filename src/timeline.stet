@@ -4,8 +4,7 @@ import ./agenda { Agenda, Entry }
 import ./clock { LocalTime, Period }
 import ./crontab { Line }
 import ./jumps
-import ./layout { dated, line_heading, never_runs, print_heading, remarked, row }
-import ./report { Report }
+import ./layout { dated, line_heading, never_runs, print_heading, print_non_job, remarked, row }
 import ./schedule { Schedule }
 import ./search
 import ./tally { Crowd, Runs, Tally, is_busiest, run_count, sums_up }
@@ -30,18 +29,13 @@ fn Timeline.heading(self) -> Text {
   layout.heading(title, @window.clock, @window.from)
 }
 
-// It explains the lines that aren't valid jobs.
-fn Timeline.report(self) -> Report {
-  Report { clock: @window.clock, start: @window.from, run_count: 0 }
-}
-
-// Passes the timeline to `add`, a row at a time. Returns the number of lines that have mistakes.
-pub fn Timeline.print(self, lines: [Str], add: fn([u8]) fails io.Error) -> Int {
+// Passes the timeline to `add`, a row at a time.
+pub fn Timeline.print(self, lines: [Line], add: fn([u8]) fails io.Error) {
   // Each entry for a job is a real run in the window, and isn't also counted in a folded job.
   claim before print_run(entry: entry) {
     entry.line < lines.size
-      and @window.is_run(slot_of(lines[entry.line]), entry.time)
-      and not @folds(slot_of(lines[entry.line]))
+      and @window.is_run(lines[entry.line].schedule(), entry.time)
+      and not @folds(lines[entry.line].schedule())
   }
 
   // It comes after those above it, so none is shown twice.
@@ -50,19 +44,19 @@ pub fn Timeline.print(self, lines: [Str], add: fn([u8]) fails io.Error) -> Int {
   }
 
   // A job gets at most one row in place of its entries, which has its true count, first and last.
-  claim before print_summary(line: line, runs: runs) {
+  claim before print_summary(position: line, runs: runs) {
     line < lines.size
-      and sums_up(@window, slot_of(lines[line]), runs)
-      and (runs is none or @folds(slot_of(lines[line])))
-      and every print_summary(line: above) returned _ { above < line }
+      and sums_up(@window, lines[line].schedule(), runs)
+      and (runs is none or @folds(lines[line].schedule()))
+      and every print_summary(position: above) returned _ { above < line }
   }
 
   // No run is left out.
   claim if succeeds {
     every line in 0..lines.size {
       every instant: Int {
-        if @window.has_run(slot_of(lines[line]), instant) {
-          if @folds(slot_of(lines[line])) {
+        if @window.has_run(lines[line].schedule(), instant) {
+          if @folds(lines[line].schedule()) {
             has_printed_summary(line)
           } else {
             has_printed_run(line, instant)
@@ -75,97 +69,67 @@ pub fn Timeline.print(self, lines: [Str], add: fn([u8]) fails io.Error) -> Int {
   // The totals are those of every run, whatever is folded.
   claim if succeeds { print_totals.calls.size == 1 }
   claim before print_totals(total, busiest, _) {
-    total == lines.map(slot_of).sum(slot => run_count(@window, slot))
-      and is_busiest(@window, lines.map(slot_of), busiest)
+    total == lines.map(Line.schedule).sum(slot => run_count(@window, slot))
+      and is_busiest(@window, lines.map(Line.schedule), busiest)
   }
 
-  // Any line but a valid job is explained as usual, whatever was wrong with those above it.
+  // Any line but a job is explained as usual, whatever was wrong with those above it.
   claim if succeeds {
     every line in 0..lines.size {
-      slot_of(lines[line]) is not none or has_explained(line, lines[line])
+      lines[line].kind is :job(_) or has_explained(line, lines[line])
     }
   }
 
-  claim if succeeds { (result > 0) == (Report.explain returned false) }
-
-  slots = lines.map(slot_of)
-  tally = Tally.of(@window, slots)
+  tally = Tally.of(@window, lines.map(Line.schedule))
   add(@heading())
-  mistakes = @print_other_lines(lines, slots, tally, add)
-  @print_entries(lines, slots, tally, add)
+  @print_other_lines(lines, tally, add)
+  @print_entries(lines, tally, add)
   print_totals(tally.total, tally.busiest, add)
-  mistakes
 }
 
 spec fn has_printed_summary(line: Int) -> Bool {
-  any print_summary(line: printed) returned _ { printed == line }
+  any print_summary(position: printed) returned _ { printed == line }
 }
 
 spec fn has_printed_run(line: Int, instant: Int) -> Bool {
   any print_run(entry: entry) returned _ { entry.line == line and entry.time.instant() == instant }
 }
 
-spec fn has_explained(line: Int, text: Str) -> Bool {
-  any Report.explain(_, line_number, explained, _) returned _ {
-    line_number == line + 1 and explained == text
+spec fn has_explained(position: Int, line: Line) -> Bool {
+  any print_non_job(line_number, explained, _) returned _ {
+    line_number == position + 1 and explained == line
   }
 }
 
-fn slot_of(text: Str) -> Slot {
-  // These are the schedules whose runs the explanations list.
-  claim if Line.parse(text) is :job(job) and Schedule.parse(job.expression) returns schedule {
-    result is some(held) and identical(held.value, schedule)
-  } else {
-    result is none
-  }
+// Prints the lines that have warnings or get no entry.
+fn Timeline.print_other_lines(self, lines: [Line], tally: Tally, add: fn([u8]) fails io.Error) {
+  proved require tally.runs.size == lines.size
 
-  :job(job) = Line.parse(text) else return none
-  Frozen.of(Schedule.parse(job.expression) catch _ { return none })
-}
-
-// Prints the lines that have warnings or get no entry, and returns how many of them have mistakes.
-fn Timeline.print_other_lines(
-  self,
-  lines: [Str],
-  slots: [Slot],
-  tally: Tally,
-  add: fn([u8]) fails io.Error,
-) -> Int {
-  proved require slots.size == lines.size and tally.runs.size == lines.size
-  proved require every line in 0..lines.size {
-    slots[line] is none or Line.parse(lines[line]) is :job(_)
-  }
-
-  var mistakes = 0
-  report = @report()
-  for line, text in lines {
-    invariant mistakes >= 0 and (mistakes > 0) == (Report.explain returned false)
-    invariant every above in 0..line {
-      if slots[above] is none {
-        has_explained(above, lines[above])
-      } else {
+  for position, line in lines {
+    invariant every above in 0..position {
+      if lines[above].kind is :job(_) {
         @has_entries(tally.runs[above]) or has_printed_summary(above)
+      } else {
+        has_explained(above, lines[above])
       }
     }
 
-    if slots[line] is some(schedule) and Line.parse(text) is :job(job) {
-      warned = warnings.about_text(text) + warnings.about(schedule, job.command)
-      if not @has_entries(tally.runs[line]) {
-        print_summary(line, text, warned, schedule, tally.runs[line], add)
+    if line.kind is :job(job) {
+      warned = warnings.about_text(line.text) + warnings.about(job.schedule, job.command)
+      if not @has_entries(tally.runs[position]) {
+        print_summary(position, line, warned, job.schedule, tally.runs[position], add)
       } else if not warned.is_empty() {
-        print_heading(line + 1, text, warned, add)
+        print_heading(position + 1, line, warned, add)
       }
-    } else if not report.explain(line + 1, text, add) {
-      mistakes += 1
+    } else {
+      print_non_job(position + 1, line, add)
     }
   }
-
-  mistakes
 }
 
 fn print_summary(
-  line: Size,
-  text: Str,
+  position: Size,
+  line: Line,
   warned: [Text],
   schedule: Schedule,
   runs: Runs?,
@@ -176,21 +140,15 @@ fn print_summary(
     none => if search.can_fire(schedule) { "None in this window." } else { never_runs }
   }
 
-  print_heading(line + 1, text, warned, add)
+  print_heading(position + 1, line, warned, add)
   add(row("Runs", summary))
 }
 
-fn Timeline.print_entries(
-  self,
-  lines: [Str],
-  slots: [Slot],
-  tally: Tally,
-  add: fn([u8]) fails io.Error,
-) {
-  proved require slots.size == lines.size and tally.runs.size == lines.size
+fn Timeline.print_entries(self, lines: [Line], tally: Tally, add: fn([u8]) fails io.Error) {
+  proved require tally.runs.size == lines.size
 
-  shown = List.filled_by(slots.size, line => if @has_entries(tally.runs[line]) {
-    slots[line]
+  shown = List.filled_by(lines.size, line => if @has_entries(tally.runs[line]) {
+    lines[line].schedule()
   } else {
     none
   })
@@ -208,7 +166,7 @@ fn Timeline.print_entries(
 
     if period.begins_with_jump() and period.start > @window.from.instant() {
       time = LocalTime { reading: period.jumped_to(), offset: period.offset }
-      add("{margin.next(time)}  Clock: {jumps.jump_text(period)}.{no_make_up(period, slots)}\n")
+      add("{margin.next(time)}  Clock: {jumps.jump_text(period)}.{no_make_up(period, lines)}\n")
     }
 
     while agenda.pop_before(period.end) is some(entry) {
@@ -216,12 +174,12 @@ fn Timeline.print_entries(
         and identical(agenda.slots, unfolded)
         and has_printed_all_but(agenda)
 
-      schedule = slots[entry.line] else panic("only a job has runs")
+      :job(job) = lines[entry.line].kind else panic("only a job has runs")
       print_run(
         edit margin,
         entry,
         lines[entry.line],
-        jumps.remark(schedule, @window.clock, entry.time),
+        jumps.remark(job.schedule, @window.clock, entry.time),
         add,
       )
     }
@@ -244,17 +202,17 @@ spec fn has_printed_all_but(agenda: Agenda) -> Bool {
 fn print_run(
   edit margin: Margin,
   entry: Entry,
-  text: Str,
+  line: Line,
   remark: Text?,
   add: fn([u8]) fails io.Error,
 ) {
-  add("{margin.next(entry.time)}  {remarked(line_heading(entry.line + 1, text), remark)}\n")
+  add("{margin.next(entry.time)}  {remarked(line_heading(entry.line + 1, line), remark)}\n")
 }
 
-fn no_make_up(period: Period, slots: [Slot]) -> Text {
+fn no_make_up(period: Period, lines: [Line]) -> Text {
   var losers = List<Size>()
-  for line, slot in slots {
-    if slot is some(schedule) and jumps.loses_a_run(schedule, period) { losers.push(line) }
+  for position, line in lines {
+    if line.kind is :job(job) and jumps.loses_a_run(job.schedule, period) { losers.push(position) }
   }
 
   if losers.is_empty() { "" } else { " No make-up for {named_lines(losers)}." }

@@ -5,6 +5,14 @@ import ./drawn { Drawn, Item }
 import ./helpers { clock_of, new_york_changes, time_on }
 import ./report { outcome, usual_report }
 
+fn printed_by(timeline: Timeline, texts: [Str], mistakes: Int) -> Text {
+  lines = texts.map(Line.parse)
+  expect lines.count(line => line.is_mistake()) == mistakes
+  var printed = ""
+  timeline.print(lines, bytes => printed.add(bytes.utf8_lossy()))
+  printed
+}
+
 // The timeline in New York, without its heading.
 fn timeline_of(
   input: Str,
@@ -15,11 +23,7 @@ fn timeline_of(
 ) -> Text {
   clock = clock_of(new_york_changes)
   window = Window { clock, from: time_on(clock, from), until: time_on(clock, until) }
-  var printed = ""
-  expect Timeline { window, fold_above }.print(
-    input.lines(),
-    bytes => printed.add(bytes.utf8_lossy()),
-  ) == mistakes
+  printed = printed_by(Timeline { window, fold_above }, input.lines(), mistakes)
   printed.cut('\n').1 else panic("no heading")
 }
 
@@ -277,12 +281,8 @@ test "the timeline says what a daemon does, and folding leaves its totals alone"
   from = time_on(clock, time.format(played.start + 1m * night.from))
   until = time_on(clock, time.format(played.start + 1m * night.until))
   for fold_above in [none, some(limit)] {
-    var printed = ""
     timeline = Timeline { window: Window { clock, from, until }, fold_above }
-    expect timeline.print(
-      night.lines.map(line => line[..]),
-      bytes => printed.add(bytes.utf8_lossy()),
-    ) == 0
+    printed = printed_by(timeline, night.lines.map(line => line[..]), mistakes: 0)
 
     // One night can't tell a dead job from a rare one.
     expect printed.replace(never_runs, "None in this window.") == night.expected(fold_above)
