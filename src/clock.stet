@@ -1,6 +1,7 @@
 // The local clock, built from a list of its changes.
 import time { Offset }
 import ./calendar { Reading, minutes_per_day }
+import ./carriage_return
 import ./timestamp { Timestamp }
 
 // An instant is a minute of real time, counted as a clock in UTC would read it. The range is a day
@@ -149,7 +150,10 @@ pub fn Clock.parse(text: Str) -> Clock? {
     }
 
     line_number = index + 1
-    if line.trim().has('\r') { fail ChangeError { line_number, problem: :carriage_return } }
+    if carriage_return.is_inside(line) {
+      fail ChangeError { line_number, problem: :carriage_return }
+    }
+
     if is_empty_line(line) { continue }
     change = parse_change(line) else fail ChangeError { line_number, problem: :malformed }
     add_change(edit periods, change) catch problem { fail ChangeError { line_number, problem } }

@@ -17,8 +17,7 @@ pub fn heading(title: Str, clock: Clock, start: LocalTime) -> Text {
 
 // Prints a line that isn't a job. A comment or a setting is shown only if it has a warning.
 pub fn print_non_job(line_number: Int, line: Line, add: fn([u8]) fails io.Error) {
-  var warned = warnings.about_text(line.text)
-  if line.kind is :setting(setting) { warned += warnings.about_setting(setting) }
+  warned = warnings.about_line(line).all()
   if line.kind is :comment | :setting(_) and warned.is_empty() { return }
   print_heading(line_number, line, warned, add)
   if line.kind is :at_startup { add(row("Means", "Once, when cron starts.")) }
@@ -28,6 +27,10 @@ pub fn print_non_job(line_number: Int, line: Line, add: fn([u8]) fails io.Error)
 // Begins what's said of a line, with the warnings that come before its other rows.
 pub fn print_heading(line_number: Int, line: Line, warned: [Text], add: fn([u8]) fails io.Error) {
   add("\n{line_heading(line_number, line)}\n")
+  print_warnings(warned, add)
+}
+
+pub fn print_warnings(warned: [Text], add: fn([u8]) fails io.Error) {
   for warning in warned { add(row("Warning", warning)) }
 }
 

@@ -5,7 +5,7 @@ import ./compact
 import ./crontab { Job, Line }
 import ./english
 import ./jumps
-import ./layout { dated, never_runs, print_heading, print_non_job, remarked, row }
+import ./layout { dated, never_runs, print_heading, print_non_job, print_warnings, remarked, row }
 import ./runs
 import ./schedule { Schedule }
 import ./search
@@ -20,7 +20,7 @@ pub fn Report.explain(self, line_number: Int, line: Line, add: fn([u8]) fails io
   // A job gets its one explanation.
   claim if succeeds and line.kind is :job(job) {
     Report.explain_job.calls.size == 1
-      and any Report.explain_job(report, explained, _) returned _ {
+      and any Report.explain_job(report, explained, _, _) returned _ {
         report == self and explained == job
       }
   }
@@ -29,14 +29,15 @@ pub fn Report.explain(self, line_number: Int, line: Line, add: fn([u8]) fails io
   claim if line.kind is not :job(_) { print_run never called }
 
   if line.kind is :job(job) {
-    print_heading(line_number, line, warnings.about_text(line.text), add)
-    @explain_job(job, add)
+    warned = warnings.about_line(line)
+    print_heading(line_number, line, warned.about_text, add)
+    @explain_job(job, warned.about_content, add)
   } else {
     print_non_job(line_number, line, add)
   }
 }
 
-fn Report.explain_job(self, job: Job, add: fn([u8]) fails io.Error) {
+fn Report.explain_job(self, job: Job, warned: [Text], add: fn([u8]) fails io.Error) {
   // The rewrite that's printed is this job's own.
   claim if succeeds { print_rewrite returned _ }
   claim before print_rewrite(text, _) {
@@ -69,7 +70,7 @@ fn Report.explain_job(self, job: Job, add: fn([u8]) fails io.Error) {
   add(row("Means", english.describe(schedule)))
   rewritten = compact.rewrite(job.expression) catch _ { panic("a job's expression can be read") }
   print_rewrite(rewritten, add)
-  for warning in warnings.about(schedule, job.command) { add(row("Warning", warning)) }
+  print_warnings(warned, add)
   if search.can_fire(schedule) {
     @list_runs(schedule, add)
     for effect in jumps.effects(schedule, @clock, @start.instant()) { add(row("Clock", effect)) }

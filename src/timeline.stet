@@ -115,7 +115,7 @@ fn Timeline.print_other_lines(self, lines: [Line], tally: Tally, add: fn([u8]) f
     }
 
     if line.kind is :job(job) {
-      warned = warnings.about_text(line.text) + warnings.about(job.schedule, job.command)
+      warned = warnings.about_line(line).all()
       if not @has_entries(tally.runs[position]) {
         print_summary(position, line, warned, job.schedule, tally.runs[position], add)
       } else if not warned.is_empty() {

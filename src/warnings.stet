@@ -1,7 +1,8 @@
 // Points out what probably doesn't do what its author meant, in a line or in the list of changes.
 import time
+import ./carriage_return
 import ./clock { Clock, Instant }
-import ./crontab { Setting }
+import ./crontab { Line, Setting }
 import ./field { weekday_names }
 import ./gaps
 import ./schedule { Schedule }
@@ -22,13 +23,29 @@ spec fn has_no_repeat(warnings: [Text]) -> Bool {
   }
 }
 
-// These apply to any kind of line, even a comment, and come before its other rows.
-pub fn about_text(line: Str) -> List<Text> {
-  if not line.trim().has('\r') { return [] }
+// A line's warnings, in order. The explanations put a job's meaning and rewrite between the two.
+pub data Warnings { about_text: List<Text>, about_content: List<Text> }
+
+pub fn Warnings.all(take self) -> List<Text> { @about_text + @about_content }
+
+// Both views get a line's warnings from here.
+pub fn about_line(line: Line) -> Warnings {
+  Warnings {
+    about_text: about_text(line.text),
+    about_content: match line.kind {
+      :job(job) => about_job(job.schedule, job.command)
+      :setting(setting) => about_setting(setting)
+      :comment | :at_startup | :mistake(_) => []
+    },
+  }
+}
+
+fn about_text(line: Str) -> List<Text> {
+  if not carriage_return.is_inside(line) { return [] }
   ["Cron doesn't end a line at a carriage return, so this is all one line."]
 }
 
-pub fn about(schedule: Schedule, command: Str) -> List<Text> {
+fn about_job(schedule: Schedule, command: Str) -> List<Text> {
   claim terminates
   claim has_no_repeat(result)
 
@@ -42,7 +59,7 @@ pub fn about(schedule: Schedule, command: Str) -> List<Text> {
   Set.of(found).into_list()
 }
 
-pub fn about_setting(setting: Setting) -> List<Text> {
+fn about_setting(setting: Setting) -> List<Text> {
   claim has_no_repeat(result)
 
   var found = List<Text>()

@@ -7,7 +7,7 @@ const either_day =
   "The day of the month and the weekday are both restricted, so either one is enough."
 
 fn warned(expression: Str, command: Str = "") -> Text {
-  about(Schedule.parse(expression), command).join(" ")
+  about_job(Schedule.parse(expression), command).join(" ")
 }
 
 test "impossible dates are named" {
@@ -25,7 +25,7 @@ test "a star doesn't hide an impossible date" {
     ("*/10 4", "April has no 31st."),
   )
 
-  expect about(Schedule.parse("0 0 {fields} *"), "").first() == warning
+  expect about_job(Schedule.parse("0 0 {fields} *"), "").first() == warning
 }
 
 test "dates that exist, or that nobody asked for, aren't called impossible" {
@@ -63,7 +63,7 @@ test "a word is a sixth field just when it's made of a field's pieces, and opens
           expected.push("\"{word}\" looks like a sixth field, but cron takes it as the command.")
         }
 
-        expect about(schedule, "{word}\trun 5") == expected
+        expect about_job(schedule, "{word}\trun 5") == expected
       }
     }
   }
@@ -92,7 +92,7 @@ fn expect_missing_dates_named(expression: Str, days: Set<Int>, months: Set<Int>)
   asked = Set.of(months.keys().flat_map(month => asked_days.map(day => (month, day))))
 
   var never_there = List<(Int, Int)>(), seldom_there = List<(Int, Int)>()
-  for warning in about(Schedule.parse(expression), "") {
+  for warning in about_job(Schedule.parse(expression), "") {
     if warning == "February has a 29th only in leap years." { seldom_there.push((2, 29)) }
     (subject, some(dates)) =
       warning.replace(" have no ", " has no ").cut_text(" has no ") else continue
@@ -156,6 +156,6 @@ test "repeating a list's items adds no warning, and loses or moves none" (drawn:
 }
 
 test "a repeated warning keeps its first place, and those that differ all stay" {
-  found = about(Schedule.parse("*/9,*/7,*/9,*/07,*/7 */7,1,*/7 * * *"), "")
+  found = about_job(Schedule.parse("*/9,*/7,*/9,*/07,*/7 */7,1,*/7 * * *"), "")
   expect found.map(warning => copy warning.cut(' ').0).join(" ") == `"*/9" "*/7" "*/07" "*/7"`
 }
