@@ -1,5 +1,5 @@
 // A cron daemon that wakes each minute and looks at the clock on the wall. It knows nothing of
-// periods. The rows that a report should have are worked out from what it saw and did.
+// periods. The rows that should be printed are worked out from what it saw and did.
 import time
 import ./drawn { DrawnJob }
 

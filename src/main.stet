@@ -6,12 +6,12 @@ import io
 import system
 import ./clock { Clock, LocalTime }
 import ./crontab { Line }
-import ./report { Report }
+import ./explanations { Explanations }
 import ./timeline { Timeline }
 import ./timestamp { Timestamp }
 import ./window { Window }
 
-const default_run_count = 5
+const default_runs_to_list = 5
 
 // Explains each line of a crontab, and lists its coming runs.
 data Options {
@@ -119,20 +119,20 @@ spec fn mistakes_in(lines: [Str]) -> Int {
 // Returns the number of lines that have mistakes.
 fn print_explanations(options: Options) -> Int {
   // Each line is explained in turn, under its own number, whatever was wrong with those above it.
-  claim before Report.explain(report, line_number, line, _) {
+  claim before Explanations.explain(view, line_number, line, _) {
     last prepare_start(given) returned prepared
       and given == options
-      and report.clock == prepared.clock
-      and report.start == prepared.time
-      and report.run_count == (options.count else default_run_count)
-      and line_number == Report.explain.calls.size + 1
+      and view.clock == prepared.clock
+      and view.start == prepared.time
+      and view.runs_to_list == (options.count else default_runs_to_list)
+      and line_number == Explanations.explain.calls.size + 1
       and last read_crontab returned input
       and input.lines().get(line_number - 1) is some(text)
       and line == Line.parse(text)
   }
 
   claim if succeeds {
-    last read_crontab returned input and Report.explain.calls.size == input.lines().size
+    last read_crontab returned input and Explanations.explain.calls.size == input.lines().size
   }
 
   claim if succeeds {
@@ -140,19 +140,19 @@ fn print_explanations(options: Options) -> Int {
   }
 
   start = prepare_start(options)
-  report = Report {
+  view = Explanations {
     clock: start.clock,
     start: start.time,
-    run_count: options.count else default_run_count,
+    runs_to_list: options.count else default_runs_to_list,
   }
 
   input = read_crontab(options.file)
   var mistakes = 0
   io.with_stdout(add => {
-    add(report.heading())
+    add(view.heading())
     for position, text in input.lines() {
       line = Line.parse(text)
-      report.explain(position + 1, line, add)
+      view.explain(position + 1, line, add)
       if line.is_mistake() { mistakes += 1 }
     }
   })

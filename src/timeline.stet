@@ -1,4 +1,4 @@
-// Lays out all of a crontab's runs in a window as one timeline.
+// The view for --until, which shows all of a crontab's runs in a window as one timeline.
 import io
 import ./agenda { Agenda, Entry }
 import ./clock { LocalTime, Period }

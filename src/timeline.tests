@@ -3,7 +3,7 @@ import ./changes { Changes, Minutes, Played }
 import ./daemon { Diary }
 import ./drawn { Drawn, Item }
 import ./helpers { clock_of, new_york_changes, time_on }
-import ./report { outcome, usual_report }
+import ./explanations { outcome, usual_explanations }
 
 fn printed_by(timeline: Timeline, texts: [Str], mistakes: Int) -> Text {
   lines = texts.map(Line.parse)
@@ -172,7 +172,7 @@ fn warnings_in(printed: Str) -> List<(Text, Text)> {
 }
 
 fn warnings_in_explanations(lines: [Str]) -> List<(Text, Text)> {
-  warnings_in(outcome(usual_report(), lines).1)
+  warnings_in(outcome(usual_explanations(), lines).1)
 }
 
 // A model of the timeline, from what a daemon did for each line. It covers ticks

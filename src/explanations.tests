@@ -5,11 +5,11 @@ import ./drawn { Drawn, Item, Items }
 import ./helpers { clock_of, new_york_changes, time_on }
 
 // Whether the lines are free of mistakes, and all that's printed for them.
-pub fn outcome(report: Report, lines: [Str]) -> (Bool, Text) {
+pub fn outcome(view: Explanations, lines: [Str]) -> (Bool, Text) {
   var is_good = true, printed = ""
   for position, text in lines {
     line = Line.parse(text)
-    report.explain(position + 1, line, bytes => printed.add(bytes.utf8_lossy()))
+    view.explain(position + 1, line, bytes => printed.add(bytes.utf8_lossy()))
     if line.is_mistake() { is_good = false }
   }
 
@@ -17,16 +17,16 @@ pub fn outcome(report: Report, lines: [Str]) -> (Bool, Text) {
 }
 
 // All that's printed for a line, which mustn't have a mistake.
-fn explanation(report: Report, line: Str) -> Text {
-  (is_good, printed) = outcome(report, [line])
+fn explanation(view: Explanations, line: Str) -> Text {
+  (is_good, printed) = outcome(view, [line])
   expect is_good
   printed
 }
 
 // The text of the rows that have the label, and of the unlabeled ones below them.
-fn rows_labeled(report: Report, label: Str, line: Str) -> List<Text> {
+fn rows_labeled(view: Explanations, label: Str, line: Str) -> List<Text> {
   var rows = List<Text>(), is_wanted = false
-  for row in explanation(report, line).lines() {
+  for row in explanation(view, line).lines() {
     if not row.starts_with("   ") { is_wanted = row.starts_with("  {label} ") }
     if is_wanted { rows.push(row[11..]) }
   }
@@ -35,12 +35,12 @@ fn rows_labeled(report: Report, label: Str, line: Str) -> List<Text> {
 }
 
 // For tests in which the clock and the start don't matter.
-pub fn usual_report() -> Report {
+pub fn usual_explanations() -> Explanations {
   clock = Clock.steady(0)
-  Report { clock, start: time_on(clock, "2027-01-06 12:00"), run_count: 1 }
+  Explanations { clock, start: time_on(clock, "2027-01-06 12:00"), runs_to_list: 1 }
 }
 
-// The report starts `delay` minutes after one of the jumps.
+// The explanations start `delay` minutes after one of the jumps.
 fn expect_rows_of_a_daemon(drawn: Drawn, changes: Changes, after_second: Bool, delay: Minutes) {
   job = drawn.job()
   played = changes.played_near(job)
@@ -50,11 +50,11 @@ fn expect_rows_of_a_daemon(drawn: Drawn, changes: Changes, after_second: Bool, d
 
   (clock, line) = (clock_of(played.list), drawn.expression())
   start = time_on(clock, time.format(played.start + 1m * after))
-  report = Report { clock, start, run_count: runs.size }
-  expect report.heading() == "Runs after {diary.time_at(after)}\n{diary.stale_warning_at(after)}"
-  expect rows_labeled(report, "Runs", line).filter(row => not row.starts_with("Never")) == runs
-  expect rows_labeled(report, "Clock", line) == jumps
-  expect rows_labeled(Report { ..report, run_count: 0 }, "Clock", line) == jumps
+  view = Explanations { clock, start, runs_to_list: runs.size }
+  expect view.heading() == "Runs after {diary.time_at(after)}\n{diary.stale_warning_at(after)}"
+  expect rows_labeled(view, "Runs", line).filter(row => not row.starts_with("Never")) == runs
+  expect rows_labeled(view, "Clock", line) == jumps
+  expect rows_labeled(Explanations { ..view, runs_to_list: 0 }, "Clock", line) == jumps
 }
 
 test "the runs, their remarks and the Clock rows say what a daemon does" (
@@ -95,8 +95,8 @@ test "the runs are a daemon's over the days around New York's changes" (
 
   // It asks for one run more, which mustn't be within those days.
   clock = clock_of(new_york_changes)
-  report = Report { clock, start: time_on(clock, from), run_count: expected.size + 1 }
-  listed = rows_labeled(report, "Runs", drawn.expression()).filter(row => {
+  view = Explanations { clock, start: time_on(clock, from), runs_to_list: expected.size + 1 }
+  listed = rows_labeled(view, "Runs", drawn.expression()).filter(row => {
     row.slice(4, 27) is some(run)
       and time.parse("{run[..16]}:00{run[17..]}") is some(moment)
       and moment <= end
@@ -134,8 +134,8 @@ test "a damaged line is explained or refused, without a panic" (at: u8, junk: Te
   good = "5-50/15,7 */5 29-31 jan-mar fri-sun * command"
   cut = Int(at) % good.size
   clock = clock_of(new_york_changes)
-  report = Report { clock, start: time_on(clock, "2027-03-13 12:00"), run_count: 2 }
-  _ = outcome(report, [good[..cut] + junk + good[cut + 1..]])
+  view = Explanations { clock, start: time_on(clock, "2027-03-13 12:00"), runs_to_list: 2 }
+  _ = outcome(view, [good[..cut] + junk + good[cut + 1..]])
 }
 
 const no_job = "  Warning  Cron takes this whole line as a setting, so it runs no job.\n"
@@ -144,7 +144,7 @@ const other_zone = "  Warning  This time zone isn't applied to the runs listed b
 // A setting gets its warnings and nothing else, or is passed over if it has none.
 fn expect_setting(line: Str, rows: Str) {
   heading = if rows.is_empty() { "" } else { "\nLine 1: {line.trim().replace("\t", " ")}\n" }
-  expect (line, explanation(usual_report(), line)) == (line, heading + rows)
+  expect (line, explanation(usual_explanations(), line)) == (line, heading + rows)
 }
 
 fn expect_job_noticed(job: Str) {
@@ -210,7 +210,7 @@ test "a line's shorthand is never rewritten as anything longer" {
     ("@annually", "@yearly"),
   )
 
-  expect explanation(usual_report(), "{written} run").contains("\n  Compact  {compact_row}\n")
+  expect explanation(usual_explanations(), "{written} run").contains("\n  Compact  {compact_row}\n")
 }
 
 const one_line =
@@ -233,10 +233,10 @@ test "a carriage return inside any line adds a first row, and changes nothing el
   padded = " \t{line}\t "
   for at in 0..=padded.size {
     twin = "{padded[..at]}\u{C}{padded[at..]}"
-    (is_good, usual) = outcome(usual_report(), [twin])
+    (is_good, usual) = outcome(usual_explanations(), [twin])
     heading = "\nLine 1: {twin.trim().replace("\u{C}", "\u{FFFD}")}\n"
     is_inside = 2 < at < padded.size - 2
     expected = if is_inside { heading + one_line + usual.trim_prefix(heading) } else { usual }
-    expect outcome(usual_report(), [twin.replace("\u{C}", "\r")]) == (is_good, expected)
+    expect outcome(usual_explanations(), [twin.replace("\u{C}", "\r")]) == (is_good, expected)
   }
 }

@@ -1,4 +1,4 @@
-// Lays out what's said about each line of a crontab.
+// The usual view, which explains each line of a crontab in turn.
 import io
 import ./clock { Clock, LocalTime }
 import ./compact
@@ -11,17 +11,19 @@ import ./schedule { Schedule }
 import ./search
 import ./warnings
 
-pub data Report { clock: Clock, start: LocalTime, run_count: Size }
+pub data Explanations { clock: Clock, start: LocalTime, runs_to_list: Size }
 
-pub fn Report.heading(self) -> Text { layout.heading("Runs after {dated(@start)}", @clock, @start) }
+pub fn Explanations.heading(self) -> Text {
+  layout.heading("Runs after {dated(@start)}", @clock, @start)
+}
 
 // Passes the line's explanation to `add`, a row at a time.
-pub fn Report.explain(self, line_number: Int, line: Line, add: fn([u8]) fails io.Error) {
+pub fn Explanations.explain(self, line_number: Int, line: Line, add: fn([u8]) fails io.Error) {
   // A job gets its one explanation.
   claim if succeeds and line.kind is :job(job) {
-    Report.explain_job.calls.size == 1
-      and any Report.explain_job(report, explained, _, _) returned _ {
-        report == self and explained == job
+    Explanations.explain_job.calls.size == 1
+      and any Explanations.explain_job(view, explained, _, _) returned _ {
+        view == self and explained == job
       }
   }
 
@@ -37,7 +39,7 @@ pub fn Report.explain(self, line_number: Int, line: Line, add: fn([u8]) fails io
   }
 }
 
-fn Report.explain_job(self, job: Job, warned: [Text], add: fn([u8]) fails io.Error) {
+fn Explanations.explain_job(self, job: Job, warned: [Text], add: fn([u8]) fails io.Error) {
   // The rewrite that's printed is this job's own.
   claim if succeeds { print_rewrite returned _ }
   claim before print_rewrite(text, _) {
@@ -61,9 +63,10 @@ fn Report.explain_job(self, job: Job, warned: [Text], add: fn([u8]) fails io.Err
   claim before print_run(run: run) { @has_printed_runs_before(job.schedule, run.instant()) }
 
   // As many are printed as were asked for, unless that's more than there are.
-  claim print_run.calls.size <= @run_count
+  claim print_run.calls.size <= @runs_to_list
   claim if succeeds {
-    print_run.calls.size == @run_count or @has_printed_runs_before(job.schedule, clock.last_instant)
+    print_run.calls.size == @runs_to_list
+      or @has_printed_runs_before(job.schedule, clock.last_instant)
   }
 
   schedule = job.schedule.value
@@ -79,11 +82,11 @@ fn Report.explain_job(self, job: Job, warned: [Text], add: fn([u8]) fails io.Err
   }
 }
 
-spec fn Report.is_coming_run(self, schedule: Schedule, instant: Int) -> Bool {
+spec fn Explanations.is_coming_run(self, schedule: Schedule, instant: Int) -> Bool {
   instant > @start.instant() and runs.runs_at(schedule, @clock, instant)
 }
 
-spec fn Report.has_printed_runs_before(self, schedule: Schedule, end: Int) -> Bool {
+spec fn Explanations.has_printed_runs_before(self, schedule: Schedule, end: Int) -> Bool {
   every instant in @start.instant() + 1..end {
     if runs.runs_at(schedule, @clock, instant) {
       any print_run(run: run) returned _ { run.instant() == instant }
@@ -91,9 +94,9 @@ spec fn Report.has_printed_runs_before(self, schedule: Schedule, end: Int) -> Bo
   }
 }
 
-fn Report.list_runs(self, schedule: Schedule, add: fn([u8]) fails io.Error) {
+fn Explanations.list_runs(self, schedule: Schedule, add: fn([u8]) fails io.Error) {
   var latest = @start
-  for index in 0..@run_count {
+  for index in 0..@runs_to_list {
     invariant print_run.calls.size == index and latest.instant() >= @start.instant()
     invariant every print_run(run: above) returned _ { above.instant() <= latest.instant() }
     invariant @has_printed_runs_before(schedule, latest.instant() + 1)
