@@ -2,13 +2,14 @@
 import ./clock { LocalTime }
 import ./window { Slot, Window }
 
-pub data Runs { count: Int, first: LocalTime, last: LocalTime }
+// How many runs a job has in the window, and when they begin and end.
+pub data Summary { count: Int, first: LocalTime, last: LocalTime }
 
-// The positions of the lines whose jobs start at one time.
-pub data Crowd { time: LocalTime, lines: List<Size> } where lines.size >= 2
+// The lines whose jobs start at one time. Their positions count from 0.
+pub data Crowd { time: LocalTime, positions: List<Size> } where positions.size >= 2
 
 pub data Tally {
-  runs: List<Runs?>,  // for each line, or none if it has no runs
+  summaries: List<Summary?>,  // for each line, or none if it has no runs
   total: i128,
   busiest: Crowd?,  // none if no two jobs start together
 }
@@ -26,8 +27,8 @@ spec fn starts_at(window: Window, slots: [Slot], instant: Int) -> Int {
   slots.count(slot => window.has_run(slot, instant))
 }
 
-pub spec fn sums_up(window: Window, slot: Slot, runs: Runs?) -> Bool {
-  if runs is some(found) {
+pub spec fn sums_up(window: Window, slot: Slot, summary: Summary?) -> Bool {
+  if summary is some(found) {
     found.count == run_count(window, slot)
       and window.is_run(slot, found.first)
       and window.is_run(slot, found.last)
@@ -43,11 +44,12 @@ pub spec fn sums_up(window: Window, slot: Slot, runs: Runs?) -> Bool {
 
 pub spec fn is_busiest(window: Window, slots: [Slot], busiest: Crowd?) -> Bool {
   crowd = busiest else return every instant: Int { starts_at(window, slots, instant) < 2 }
-  (chosen, most) = (crowd.time.instant(), crowd.lines.size)
+  (chosen, most) = (crowd.time.instant(), crowd.positions.size)
   window.clock.shows(chosen, crowd.time.reading)
     and most == starts_at(window, slots, chosen)
-    and (every line: Size {
-      crowd.lines.has(line) == (line < slots.size and window.has_run(slots[line], chosen))
+    and (every position: Size {
+      crowd.positions.has(position)
+        == (position < slots.size and window.has_run(slots[position], chosen))
     })
     and (every instant: Int { starts_at(window, slots, instant) <= most })
     and every instant: Int {
@@ -56,22 +58,25 @@ pub spec fn is_busiest(window: Window, slots: [Slot], busiest: Crowd?) -> Bool {
 }
 
 pub fn Tally.of(window: Window, slots: [Slot]) -> Tally {
-  claim result.runs.size == slots.size
-  claim every line in 0..slots.size { sums_up(window, slots[line], result.runs[line]) }
+  claim result.summaries.size == slots.size
+  claim every position in 0..slots.size {
+    sums_up(window, slots[position], result.summaries[position])
+  }
+
   claim result.total == slots.sum(slot => run_count(window, slot))
   claim is_busiest(window, slots, result.busiest)
 
-  var runs = List<Runs?>(), total: i128 = 0, starts = List.filled(window.minutes(), 0)
-  for line, slot in slots {
+  var summaries = List<Summary?>(), total: i128 = 0, starts = List.filled(window.minutes(), 0)
+  for position, slot in slots {
     // The prover finds this by itself, but it's why `busiest` can rely on `starts`.
-    invariant are_starts(window, slots[..line], starts)
+    invariant are_starts(window, slots[..position], starts)
 
     found = count_runs(window, slot, edit starts)
     total += found?.count else 0
-    runs.push(found)
+    summaries.push(found)
   }
 
-  Tally { runs, total, busiest: busiest(window, slots, starts) }
+  Tally { summaries, total, busiest: busiest(window, slots, starts) }
 }
 
 // `starts` says how many jobs start in each minute of the window.
@@ -82,7 +87,7 @@ spec fn are_starts(window: Window, slots: [Slot], starts: [Int]) -> Bool {
 }
 
 // Also adds each run to `starts`, which has a count for each minute of the window.
-fn count_runs(window: Window, slot: Slot, edit starts: [Int]) -> Runs? {
+fn count_runs(window: Window, slot: Slot, edit starts: [Int]) -> Summary? {
   require starts.size == window.minutes()
 
   claim terminates
@@ -92,10 +97,10 @@ fn count_runs(window: Window, slot: Slot, edit starts: [Int]) -> Runs? {
       == (old starts)[minute] + Int(window.has_run(slot, window.first_instant() + minute))
   }
 
-  var runs: Runs? = none, after = window.from.instant()
+  var summary: Summary? = none, after = window.from.instant()
   while window.run_after(slot, after) is some(run) {
-    invariant (runs?.count else 0) == runs_before(window, slot, after + 1)
-    invariant if runs is some(found) {
+    invariant (summary?.count else 0) == runs_before(window, slot, after + 1)
+    invariant if summary is some(found) {
       window.is_run(slot, found.first)
         and window.is_run(slot, found.last)
         and found.last.instant() == after
@@ -118,12 +123,17 @@ fn count_runs(window: Window, slot: Slot, edit starts: [Int]) -> Runs? {
 
     proof no_runs_between(window, slot, after + 1, run.instant())
     starts[run.instant() - window.first_instant()] += 1
-    runs = Runs { count: (runs?.count else 0) + 1, first: runs?.first else run, last: run }
+    summary = Summary {
+      count: (summary?.count else 0) + 1,
+      first: summary?.first else run,
+      last: run,
+    }
+
     after = run.instant()
   }
 
   proof no_runs_between(window, slot, after + 1, window.until.instant() + 1)
-  runs
+  summary
 }
 
 proof fn no_runs_between(window: Window, slot: Slot, from: Int, end: Int) {
@@ -146,18 +156,18 @@ fn busiest(window: Window, slots: [Slot], starts: [Int]) -> Crowd? {
   most = try starts.max()
   if most < 2 { return none }
   instant = window.first_instant() + try starts.find(most)
-  var lines = List<Size>()
-  for line, slot in slots {
-    invariant lines.size == starts_at(window, slots[..line], instant)
+  var positions = List<Size>()
+  for position, slot in slots {
+    invariant positions.size == starts_at(window, slots[..position], instant)
     invariant every other: Size {
-      lines.has(other) == (other < line and window.has_run(slots[other], instant))
+      positions.has(other) == (other < position and window.has_run(slots[other], instant))
     }
 
-    if window.run_after(slot, instant - 1)?.instant() == instant { lines.push(line) }
+    if window.run_after(slot, instant - 1)?.instant() == instant { positions.push(position) }
   }
 
   Crowd {
     time: window.clock.time_at(instant) else panic("jobs only run within the calendar"),
-    lines,
+    positions,
   }
 }

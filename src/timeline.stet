@@ -7,7 +7,7 @@ import ./jumps
 import ./layout { dated, line_heading, never_runs, print_heading, print_non_job, remarked, row }
 import ./schedule { Schedule }
 import ./search
-import ./tally { Crowd, Runs, Tally, is_busiest, run_count, sums_up }
+import ./tally { Crowd, Summary, Tally, is_busiest, run_count, sums_up }
 import ./warnings
 import ./window { Slot, Window }
 import ./words
@@ -19,8 +19,8 @@ spec fn Timeline.folds(self, slot: Slot) -> Bool {
 }
 
 // Any other job is folded, or has no runs.
-fn Timeline.has_entries(self, runs: Runs?) -> Bool {
-  count = runs?.count else return false
+fn Timeline.has_entries(self, summary: Summary?) -> Bool {
+  count = summary?.count else return false
   if @fold_above is some(limit) { count <= limit } else { true }
 }
 
@@ -33,33 +33,35 @@ fn Timeline.heading(self) -> Text {
 pub fn Timeline.print(self, lines: [Line], add: fn([u8]) fails io.Error) {
   // Each entry for a job is a real run in the window, and isn't also counted in a folded job.
   claim before print_run(entry: entry) {
-    entry.line < lines.size
-      and @window.is_run(lines[entry.line].schedule(), entry.time)
-      and not @folds(lines[entry.line].schedule())
+    entry.position < lines.size
+      and @window.is_run(lines[entry.position].schedule(), entry.time)
+      and not @folds(lines[entry.position].schedule())
   }
 
   // It comes after those above it, so none is shown twice.
   claim before print_run(entry: entry) {
-    every print_run(entry: above) returned _ { above.precedes(entry.line, entry.time.instant()) }
+    every print_run(entry: above) returned _ {
+      above.precedes(entry.position, entry.time.instant())
+    }
   }
 
   // A job gets at most one row in place of its entries, which has its true count, first and last.
-  claim before print_summary(position: line, runs: runs) {
-    line < lines.size
-      and sums_up(@window, lines[line].schedule(), runs)
-      and (runs is none or @folds(lines[line].schedule()))
-      and every print_summary(position: above) returned _ { above < line }
+  claim before print_summary(position: position, summary: summary) {
+    position < lines.size
+      and sums_up(@window, lines[position].schedule(), summary)
+      and (summary is none or @folds(lines[position].schedule()))
+      and every print_summary(position: above) returned _ { above < position }
   }
 
   // No run is left out.
   claim if succeeds {
-    every line in 0..lines.size {
+    every position in 0..lines.size {
       every instant: Int {
-        if @window.has_run(lines[line].schedule(), instant) {
-          if @folds(lines[line].schedule()) {
-            has_printed_summary(line)
+        if @window.has_run(lines[position].schedule(), instant) {
+          if @folds(lines[position].schedule()) {
+            has_printed_summary(position)
           } else {
-            has_printed_run(line, instant)
+            has_printed_run(position, instant)
           }
         }
       }
@@ -75,8 +77,8 @@ pub fn Timeline.print(self, lines: [Line], add: fn([u8]) fails io.Error) {
 
   // Any line but a job is explained as usual, whatever was wrong with those above it.
   claim if succeeds {
-    every line in 0..lines.size {
-      lines[line].kind is :job(_) or has_explained(line, lines[line])
+    every position in 0..lines.size {
+      lines[position].kind is :job(_) or has_explained(position, lines[position])
     }
   }
 
@@ -87,12 +89,14 @@ pub fn Timeline.print(self, lines: [Line], add: fn([u8]) fails io.Error) {
   print_totals(tally.total, tally.busiest, add)
 }
 
-spec fn has_printed_summary(line: Int) -> Bool {
-  any print_summary(position: printed) returned _ { printed == line }
+spec fn has_printed_summary(position: Int) -> Bool {
+  any print_summary(position: printed) returned _ { printed == position }
 }
 
-spec fn has_printed_run(line: Int, instant: Int) -> Bool {
-  any print_run(entry: entry) returned _ { entry.line == line and entry.time.instant() == instant }
+spec fn has_printed_run(position: Int, instant: Int) -> Bool {
+  any print_run(entry: entry) returned _ {
+    entry.position == position and entry.time.instant() == instant
+  }
 }
 
 spec fn has_explained(position: Int, line: Line) -> Bool {
@@ -103,12 +107,12 @@ spec fn has_explained(position: Int, line: Line) -> Bool {
 
 // Prints the lines that have warnings or get no entry.
 fn Timeline.print_other_lines(self, lines: [Line], tally: Tally, add: fn([u8]) fails io.Error) {
-  proved require tally.runs.size == lines.size
+  proved require tally.summaries.size == lines.size
 
   for position, line in lines {
     invariant every above in 0..position {
       if lines[above].kind is :job(_) {
-        @has_entries(tally.runs[above]) or has_printed_summary(above)
+        @has_entries(tally.summaries[above]) or has_printed_summary(above)
       } else {
         has_explained(above, lines[above])
       }
@@ -116,8 +120,8 @@ fn Timeline.print_other_lines(self, lines: [Line], tally: Tally, add: fn([u8]) f
 
     if line.kind is :job(job) {
       warned = warnings.about_line(line).all()
-      if not @has_entries(tally.runs[position]) {
-        print_summary(position, line, warned, job.schedule, tally.runs[position], add)
+      if not @has_entries(tally.summaries[position]) {
+        print_summary(position, line, warned, job.schedule, tally.summaries[position], add)
       } else if not warned.is_empty() {
         print_heading(position + 1, line, warned, add)
       }
@@ -132,23 +136,23 @@ fn print_summary(
   line: Line,
   warned: [Text],
   schedule: Schedule,
-  runs: Runs?,
+  summary: Summary?,
   add: fn([u8]) fails io.Error,
 ) {
-  summary = match runs {
+  said = match summary {
     some(folded) => "{folded.count} in all, from {dated(folded.first)} to {dated(folded.last)}"
     none => if search.can_fire(schedule) { "None in this window." } else { never_runs }
   }
 
   print_heading(position + 1, line, warned, add)
-  add(row("Runs", summary))
+  add(row("Runs", said))
 }
 
 fn Timeline.print_entries(self, lines: [Line], tally: Tally, add: fn([u8]) fails io.Error) {
-  proved require tally.runs.size == lines.size
+  proved require tally.summaries.size == lines.size
 
-  shown = List.filled_by(lines.size, line => if @has_entries(tally.runs[line]) {
-    lines[line].schedule()
+  shown = List.filled_by(lines.size, position => if @has_entries(tally.summaries[position]) {
+    lines[position].schedule()
   } else {
     none
   })
@@ -160,8 +164,8 @@ fn Timeline.print_entries(self, lines: [Line], tally: Tally, add: fn([u8]) fails
     invariant agenda.window == @window
       and identical(agenda.slots, unfolded)
       and has_printed_all_but(agenda)
-    invariant at == 0 or every line: Int, instant: Int {
-      if agenda.holds(line, instant) { instant >= periods[at - 1].end }
+    invariant at == 0 or every position: Int, instant: Int {
+      if agenda.holds(position, instant) { instant >= periods[at - 1].end }
     }
 
     if period.begins_with_jump() and period.start > @window.from.instant() {
@@ -174,11 +178,11 @@ fn Timeline.print_entries(self, lines: [Line], tally: Tally, add: fn([u8]) fails
         and identical(agenda.slots, unfolded)
         and has_printed_all_but(agenda)
 
-      :job(job) = lines[entry.line].kind else panic("only a job has runs")
+      :job(job) = lines[entry.position].kind else panic("only a job has runs")
       print_run(
         edit margin,
         entry,
-        lines[entry.line],
+        lines[entry.position],
         jumps.remark(job.schedule, @window.clock, entry.time),
         add,
       )
@@ -188,12 +192,13 @@ fn Timeline.print_entries(self, lines: [Line], tally: Tally, add: fn([u8]) fails
 
 // Every run is either printed or still on the agenda, and the printed ones come first.
 spec fn has_printed_all_but(agenda: Agenda) -> Bool {
-  every line in 0..agenda.slots.size {
+  every position in 0..agenda.slots.size {
     every instant: Int {
-      if agenda.holds(line, instant) {
-        every print_run(entry: above) returned _ { above.precedes(line, instant) }
+      if agenda.holds(position, instant) {
+        every print_run(entry: above) returned _ { above.precedes(position, instant) }
       } else {
-        not agenda.window.has_run(agenda.slots[line], instant) or has_printed_run(line, instant)
+        not agenda.window.has_run(agenda.slots[position], instant)
+          or has_printed_run(position, instant)
       }
     }
   }
@@ -206,7 +211,7 @@ fn print_run(
   remark: Text?,
   add: fn([u8]) fails io.Error,
 ) {
-  add("{margin.next(entry.time)}  {remarked(line_heading(entry.line + 1, line), remark)}\n")
+  add("{margin.next(entry.time)}  {remarked(line_heading(entry.position + 1, line), remark)}\n")
 }
 
 fn no_make_up(period: Period, lines: [Line]) -> Text {
@@ -221,7 +226,7 @@ fn no_make_up(period: Period, lines: [Line]) -> Text {
 fn print_totals(total: i128, busiest: Crowd?, add: fn([u8]) fails io.Error) {
   add("\nRuns in all: {total}\n")
   if busiest is some(crowd) {
-    add("Busiest minute: {dated(crowd.time)}, with {named_lines(crowd.lines)}\n")
+    add("Busiest minute: {dated(crowd.time)}, with {named_lines(crowd.positions)}\n")
   }
 }
 
