@@ -1,15 +1,19 @@
 // Counts the runs in a window, for each line and for each minute. It knows nothing of folding.
 import ./clock { LocalTime }
+import ./crontab { Line }
 import ./window { Slot, Window }
 
 // How many runs a job has in the window, and when they begin and end.
 pub data Summary { count: Int, first: LocalTime, last: LocalTime }
 
+// A line with no runs in the window has no summary.
+pub data CountedLine { line: read Line, summary: Summary? }
+
 // The lines whose jobs start at one time. Their positions count from 0.
 pub data Crowd { time: LocalTime, positions: List<Size> } where positions.size >= 2
 
 pub data Tally {
-  summaries: List<Summary?>,  // for each line, or none if it has no runs
+  lines: List<CountedLine>,
   total: i128,
   busiest: Crowd?,  // none if no two jobs start together
 }
@@ -23,8 +27,8 @@ pub spec fn run_count(window: Window, slot: Slot) -> Int {
   runs_before(window, slot, window.until.instant() + 1)
 }
 
-spec fn starts_at(window: Window, slots: [Slot], instant: Int) -> Int {
-  slots.count(slot => window.has_run(slot, instant))
+spec fn starts_at(window: Window, lines: [Line], instant: Int) -> Int {
+  lines.count(line => window.has_run(line.schedule(), instant))
 }
 
 pub spec fn sums_up(window: Window, slot: Slot, summary: Summary?) -> Bool {
@@ -42,47 +46,50 @@ pub spec fn sums_up(window: Window, slot: Slot, summary: Summary?) -> Bool {
   }
 }
 
-pub spec fn is_busiest(window: Window, slots: [Slot], busiest: Crowd?) -> Bool {
-  crowd = busiest else return every instant: Int { starts_at(window, slots, instant) < 2 }
+pub spec fn is_busiest(window: Window, lines: [Line], busiest: Crowd?) -> Bool {
+  crowd = busiest else return every instant: Int { starts_at(window, lines, instant) < 2 }
   (chosen, most) = (crowd.time.instant(), crowd.positions.size)
   window.clock.shows(chosen, crowd.time.reading)
-    and most == starts_at(window, slots, chosen)
+    and most == starts_at(window, lines, chosen)
     and (every position: Size {
       crowd.positions.has(position)
-        == (position < slots.size and window.has_run(slots[position], chosen))
+        == (position < lines.size and window.has_run(lines[position].schedule(), chosen))
     })
-    and (every instant: Int { starts_at(window, slots, instant) <= most })
+    and (every instant: Int { starts_at(window, lines, instant) <= most })
     and every instant: Int {
-      if instant < chosen { starts_at(window, slots, instant) < most }
+      if instant < chosen { starts_at(window, lines, instant) < most }
     }
 }
 
-pub fn Tally.of(window: Window, slots: [Slot]) -> Tally {
-  claim result.summaries.size == slots.size
-  claim every position in 0..slots.size {
-    sums_up(window, slots[position], result.summaries[position])
+pub fn Tally.of(window: Window, lines: [Line]) -> Tally {
+  from lines
+
+  claim result.lines.size == lines.size
+  claim every position in 0..lines.size {
+    identical(result.lines[position].line, lines[position])
+      and sums_up(window, lines[position].schedule(), result.lines[position].summary)
   }
 
-  claim result.total == slots.sum(slot => run_count(window, slot))
-  claim is_busiest(window, slots, result.busiest)
+  claim result.total == lines.sum(line => run_count(window, line.schedule()))
+  claim is_busiest(window, lines, result.busiest)
 
-  var summaries = List<Summary?>(), total: i128 = 0, starts = List.filled(window.minutes(), 0)
-  for position, slot in slots {
+  var counted = List<CountedLine>(), total: i128 = 0, starts = List.filled(window.minutes(), 0)
+  for position, line in lines {
     // The prover finds this by itself, but it's why `busiest` can rely on `starts`.
-    invariant are_starts(window, slots[..position], starts)
+    invariant are_starts(window, lines[..position], starts)
 
-    found = count_runs(window, slot, edit starts)
-    total += found?.count else 0
-    summaries.push(found)
+    summary = count_runs(window, line.schedule(), edit starts)
+    total += summary?.count else 0
+    counted.push(CountedLine { line, summary })
   }
 
-  Tally { summaries, total, busiest: busiest(window, slots, starts) }
+  Tally { lines: counted, total, busiest: busiest(window, lines, starts) }
 }
 
 // `starts` says how many jobs start in each minute of the window.
-spec fn are_starts(window: Window, slots: [Slot], starts: [Int]) -> Bool {
+spec fn are_starts(window: Window, lines: [Line], starts: [Int]) -> Bool {
   starts.size == window.minutes() and every minute in 0..starts.size {
-    starts[minute] == starts_at(window, slots, window.first_instant() + minute)
+    starts[minute] == starts_at(window, lines, window.first_instant() + minute)
   }
 }
 
@@ -148,22 +155,25 @@ proof fn no_runs_between(window: Window, slot: Slot, from: Int, end: Int) {
   if from < end { no_runs_between(window, slot, from, end - 1) }
 }
 
-fn busiest(window: Window, slots: [Slot], starts: [Int]) -> Crowd? {
-  proved require are_starts(window, slots, starts)
+fn busiest(window: Window, lines: [Line], starts: [Int]) -> Crowd? {
+  proved require are_starts(window, lines, starts)
 
-  claim is_busiest(window, slots, result)
+  claim is_busiest(window, lines, result)
 
   most = try starts.max()
   if most < 2 { return none }
   instant = window.first_instant() + try starts.find(most)
   var positions = List<Size>()
-  for position, slot in slots {
-    invariant positions.size == starts_at(window, slots[..position], instant)
+  for position, line in lines {
+    invariant positions.size == starts_at(window, lines[..position], instant)
     invariant every other: Size {
-      positions.has(other) == (other < position and window.has_run(slots[other], instant))
+      positions.has(other)
+        == (other < position and window.has_run(lines[other].schedule(), instant))
     }
 
-    if window.run_after(slot, instant - 1)?.instant() == instant { positions.push(position) }
+    if window.run_after(line.schedule(), instant - 1)?.instant() == instant {
+      positions.push(position)
+    }
   }
 
   Crowd {

@@ -7,7 +7,7 @@ import ./jumps
 import ./layout { dated, line_heading, never_runs, print_heading, print_non_job, remarked, row }
 import ./schedule { Schedule }
 import ./search
-import ./tally { Crowd, Summary, Tally, is_busiest, run_count, sums_up }
+import ./tally { CountedLine, Crowd, Summary, Tally, is_busiest, run_count, sums_up }
 import ./warnings
 import ./window { Slot, Window }
 import ./words
@@ -19,8 +19,8 @@ spec fn Timeline.folds(self, slot: Slot) -> Bool {
 }
 
 // Any other job is folded, or has no runs.
-fn Timeline.has_entries(self, summary: Summary?) -> Bool {
-  count = summary?.count else return false
+fn Timeline.has_entries(self, counted: CountedLine) -> Bool {
+  count = counted.summary?.count else return false
   if @fold_above is some(limit) { count <= limit } else { true }
 }
 
@@ -71,8 +71,8 @@ pub fn Timeline.print(self, lines: [Line], add: fn([u8]) fails io.Error) {
   // The totals are those of every run, whatever is folded.
   claim if succeeds { print_totals.calls.size == 1 }
   claim before print_totals(total, busiest, _) {
-    total == lines.map(Line.schedule).sum(slot => run_count(@window, slot))
-      and is_busiest(@window, lines.map(Line.schedule), busiest)
+    total == lines.sum(line => run_count(@window, line.schedule()))
+      and is_busiest(@window, lines, busiest)
   }
 
   // Any line but a job is explained as usual, whatever was wrong with those above it.
@@ -82,10 +82,10 @@ pub fn Timeline.print(self, lines: [Line], add: fn([u8]) fails io.Error) {
     }
   }
 
-  tally = Tally.of(@window, lines.map(Line.schedule))
+  tally = Tally.of(@window, lines)
   add(@heading())
-  @print_other_lines(lines, tally, add)
-  @print_entries(lines, tally, add)
+  @print_other_lines(tally.lines, add)
+  @print_entries(tally.lines, add)
   print_totals(tally.total, tally.busiest, add)
 }
 
@@ -106,22 +106,21 @@ spec fn has_explained(position: Int, line: Line) -> Bool {
 }
 
 // Prints the lines that have warnings or get no entry.
-fn Timeline.print_other_lines(self, lines: [Line], tally: Tally, add: fn([u8]) fails io.Error) {
-  proved require tally.summaries.size == lines.size
-
-  for position, line in lines {
+fn Timeline.print_other_lines(self, lines: [CountedLine], add: fn([u8]) fails io.Error) {
+  for position, counted in lines {
     invariant every above in 0..position {
-      if lines[above].kind is :job(_) {
-        @has_entries(tally.summaries[above]) or has_printed_summary(above)
+      if lines[above].line.kind is :job(_) {
+        @has_entries(lines[above]) or has_printed_summary(above)
       } else {
-        has_explained(above, lines[above])
+        has_explained(above, lines[above].line)
       }
     }
 
+    line = counted.line
     if line.kind is :job(job) {
       warned = warnings.about_line(line).all()
-      if not @has_entries(tally.summaries[position]) {
-        print_summary(position, line, warned, job.schedule, tally.summaries[position], add)
+      if not @has_entries(counted) {
+        print_summary(position, line, warned, job.schedule, counted.summary, add)
       } else if not warned.is_empty() {
         print_heading(position + 1, line, warned, add)
       }
@@ -148,15 +147,8 @@ fn print_summary(
   add(row("Runs", said))
 }
 
-fn Timeline.print_entries(self, lines: [Line], tally: Tally, add: fn([u8]) fails io.Error) {
-  proved require tally.summaries.size == lines.size
-
-  shown = List.filled_by(lines.size, position => if @has_entries(tally.summaries[position]) {
-    lines[position].schedule()
-  } else {
-    none
-  })
-
+fn Timeline.print_entries(self, lines: [CountedLine], add: fn([u8]) fails io.Error) {
+  shown = lines.map(counted => if @has_entries(counted) { counted.line.schedule() } else { none })
   spec unfolded = shown
   var agenda = Agenda(@window, shown), margin = Margin {}
   periods = @window.periods()
@@ -178,11 +170,12 @@ fn Timeline.print_entries(self, lines: [Line], tally: Tally, add: fn([u8]) fails
         and identical(agenda.slots, unfolded)
         and has_printed_all_but(agenda)
 
-      :job(job) = lines[entry.position].kind else panic("only a job has runs")
+      line = lines[entry.position].line
+      :job(job) = line.kind else panic("only a job has runs")
       print_run(
         edit margin,
         entry,
-        lines[entry.position],
+        line,
         jumps.remark(job.schedule, @window.clock, entry.time),
         add,
       )
@@ -214,10 +207,12 @@ fn print_run(
   add("{margin.next(entry.time)}  {remarked(line_heading(entry.position + 1, line), remark)}\n")
 }
 
-fn no_make_up(period: Period, lines: [Line]) -> Text {
+fn no_make_up(period: Period, lines: [CountedLine]) -> Text {
   var losers = List<Size>()
-  for position, line in lines {
-    if line.kind is :job(job) and jumps.loses_a_run(job.schedule, period) { losers.push(position) }
+  for position, counted in lines {
+    if counted.line.kind is :job(job) and jumps.loses_a_run(job.schedule, period) {
+      losers.push(position)
+    }
   }
 
   if losers.is_empty() { "" } else { " No make-up for {named_lines(losers)}." }

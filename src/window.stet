@@ -6,7 +6,7 @@ import ./schedule { Schedule }
 
 const max_minutes = 366 * minutes_per_day
 
-// What a line of the crontab schedules, which is nothing unless it's a valid job.
+// What a line of the crontab schedules, which is nothing unless it's a job.
 pub type Slot = Frozen<Schedule>?
 
 // It's after `from`, up to and including `until`.
