@@ -3,20 +3,21 @@ import ./schedule { ParseError, Schedule }
 
 pub data Line { text: Str, kind: Kind }
 
+// A timeline holds every line at once, so the large cases are behind pointers.
 pub type Kind =
   | comment  // or a blank line
   | setting(Setting)
   | at_startup
-  | mistake(Mistake)
-  | job(Job)
+  | mistake(Frozen<Mistake>)
+  | job(Frozen<Job>)
 
 // The expression has one space between its five fields, and may have been written as a shorthand.
 pub type Job {
   pub readonly expression: Text,
-  pub readonly schedule: Frozen<Schedule>,
-  pub readonly command: Str,
+  pub readonly schedule: Schedule,
+  pub readonly command: Text,
 }
-  claim Schedule.parse(@expression) returns parsed and identical(@schedule.value, parsed)
+  claim Schedule.parse(@expression) returns parsed and identical(@schedule, parsed)
 
 pub type Mistake = unknown_shorthand(Text) | bad_expression(Text, ParseError)
 
@@ -68,7 +69,7 @@ pub fn Line.parse(text: Str) -> Line {
 pub fn Line.is_mistake(self) -> Bool { @kind is :mistake(_) }
 
 // Only a job has one.
-pub fn Line.schedule(self) -> Frozen<Schedule>? {
+pub fn Line.schedule(self) -> read Schedule? {
   claim if @kind is :job(job) {
     result is some(held) and identical(held, job.schedule)
   } else {
@@ -94,13 +95,16 @@ fn kind_of(text: Str) -> Kind {
 
   (word, command) = split_after_words(text, 1)
   if word == "@reboot" { return :at_startup }
-  expression = shorthand(word) else return :mistake(:unknown_shorthand(word))
+  expression = shorthand(word) else return :mistake(Frozen.of(:unknown_shorthand(word)))
   job_or_mistake(expression, command)
 }
 
 fn job_or_mistake(take expression: Text, command: Str) -> Kind {
-  schedule = Schedule.parse(expression) catch e { return :mistake(:bad_expression(expression, e)) }
-  :job(Job { expression, schedule: Frozen.of(schedule), command })
+  schedule = Schedule.parse(expression) catch e {
+    return :mistake(Frozen.of(:bad_expression(expression, e)))
+  }
+
+  :job(Frozen.of(Job { expression, schedule, command }))
 }
 
 // Returns MAILTO and root for `MAILTO = root`.

@@ -1,14 +1,14 @@
 import ./drawn { Drawn }
 
 fn job(expression: Str, command: Str) -> Kind {
-  :job(Job { expression, schedule: Frozen.of(Schedule.parse(expression)), command })
+  :job(Frozen.of(Job { expression, schedule: Schedule.parse(expression), command }))
 }
 
 test "a job's fields are split from its command" {
   expect Line.parse(" 0\t2  * * *   A=1  backup # all").kind
     == job("0 2 * * *", "A=1  backup # all")
   expect Line.parse("0 2 * * *").kind == job("0 2 * * *", "")
-  expect Line.parse("0 2 *").kind == :mistake(:bad_expression("0 2 *", :field_count(3)))
+  expect Line.parse("0 2 *").kind is :mistake(:bad_expression("0 2 *", :field_count(3)))
 }
 
 test "comments, blank lines and settings aren't jobs" {
@@ -22,7 +22,7 @@ test "comments, blank lines and settings aren't jobs" {
 test "shorthands stand for five fields" {
   expect Line.parse("@weekly\trotate logs").kind == job("0 0 * * 0", "rotate logs")
   expect Line.parse("@reboot start").kind == :at_startup
-  expect Line.parse("@often start").kind == :mistake(:unknown_shorthand("@often"))
+  expect Line.parse("@often start").kind is :mistake(:unknown_shorthand("@often"))
 }
 
 test "each shorthand is the one in crontab(5)" {

@@ -69,7 +69,7 @@ fn Explanations.explain_job(self, job: Job, warned: [Text], add: fn([u8]) fails 
       or @has_printed_runs_before(job.schedule, clock.last_instant)
   }
 
-  schedule = job.schedule.value
+  schedule = job.schedule
   add(row("Means", english.describe(schedule)))
   rewritten = compact.rewrite(job.expression) catch _ { panic("a job's expression can be read") }
   print_rewrite(rewritten, add)

@@ -6,8 +6,9 @@ import ./window { Slot, Window }
 // How many runs a job has in the window, and when they begin and end.
 pub data Summary { count: Int, first: LocalTime, last: LocalTime }
 
-// A line with no runs in the window has no summary.
-pub data CountedLine { line: read Line, summary: Summary? }
+// A line with no runs in the window has no summary. The line is a cheap copy, since reaching it
+// through a borrow for each run slows a long timeline down.
+pub data CountedLine { line: Line, summary: Summary? }
 
 // The lines whose jobs start at one time. Their positions count from 0.
 pub data Crowd { time: LocalTime, positions: List<Size> } where positions.size >= 2
@@ -62,8 +63,6 @@ pub spec fn is_busiest(window: Window, lines: [Line], busiest: Crowd?) -> Bool {
 }
 
 pub fn Tally.of(window: Window, lines: [Line]) -> Tally {
-  from lines
-
   claim result.lines.size == lines.size
   claim every position in 0..lines.size {
     identical(result.lines[position].line, lines[position])

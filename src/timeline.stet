@@ -170,15 +170,9 @@ fn Timeline.print_entries(self, lines: [CountedLine], add: fn([u8]) fails io.Err
         and identical(agenda.slots, unfolded)
         and has_printed_all_but(agenda)
 
-      line = lines[entry.position].line
-      :job(job) = line.kind else panic("only a job has runs")
-      print_run(
-        edit margin,
-        entry,
-        line,
-        jumps.remark(job.schedule, @window.clock, entry.time),
-        add,
-      )
+      schedule = agenda.slots[entry.position] else panic("only a job has runs")
+      remark = jumps.remark(schedule, @window.clock, entry.time)
+      print_run(edit margin, entry, lines[entry.position].line, remark, add)
     }
   }
 }

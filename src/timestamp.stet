@@ -93,5 +93,5 @@ pub fn offset_text(offset: Offset) -> Text {
 }
 
 pub fn text(reading: Reading, offset: Offset) -> Text {
-  "{date_and_time(reading)} {offset_text(offset)}"
+  "{calendar.date_of(reading)} {time_text(reading)} {offset_text(offset)}"
 }

@@ -7,7 +7,7 @@ import ./schedule { Schedule }
 const max_minutes = 366 * minutes_per_day
 
 // What a line of the crontab schedules, which is nothing unless it's a job.
-pub type Slot = Frozen<Schedule>?
+pub type Slot = read Schedule?
 
 // It's after `from`, up to and including `until`.
 pub data Window { clock: Clock, from: LocalTime, until: LocalTime } where is_allowed(from, until)
