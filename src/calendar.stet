@@ -7,6 +7,10 @@ const days_before_1970 = 719_528
 // The first reading after the year 9999, where dates end.
 pub const end = 3_652_425 * minutes_per_day
 
+// Any would do, where all that matters is how long February is.
+pub const leap_year = 2000
+pub const common_year = 2001
+
 pub type Reading = Int where 0 <= it < end
 
 pub fn midnight_of(date: Date) -> Reading {

@@ -123,11 +123,10 @@ fn is_equivalent(a: Schedule, b: Schedule) -> Bool {
   claim if result { run_alike(a, b) and alike_to_vixie(a, b) }
   claim if a == b { result }
 
-  if a.follows_clock() != b.follows_clock() { return false }
-  if a.minute.picks != b.minute.picks or a.hour.picks != b.hour.picks { return false }
-  if not has_same_dates(a, b) { return false }
-
-  true
+  a.follows_clock() == b.follows_clock()
+    and a.minute.picks == b.minute.picks
+    and a.hour.picks == b.hour.picks
+    and has_same_dates(a, b)
 }
 
 // The rewrite may be pasted into a real crontab, so it has to hold under Vixie cron's day rule too.

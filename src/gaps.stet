@@ -1,5 +1,6 @@
 // Finds steps that leave uneven gaps, because cron starts counting again when a field wraps round.
 import time
+import ./calendar { common_year, leap_year }
 import ./field { Field, Term, Unit }
 import ./schedule { Schedule }
 import ./search
@@ -7,9 +8,6 @@ import ./words { listed }
 
 // How many values a field goes through before it starts again.
 type Length = Int where 7 <= it <= 60
-
-const common_year = 2001
-const leap_year = 2000
 
 // The hours, days, weeks, months or years that a field is counted in, and that the job runs in.
 type Cycles {

@@ -1,6 +1,6 @@
 // Finds the readings that a schedule matches. It knows nothing of clock changes.
 import time { Date }
-import ./calendar { Reading, minutes_per_day }
+import ./calendar { Reading, leap_year, minutes_per_day }
 import ./schedule { Schedule, is_restricted }
 
 pub spec fn matches(schedule: Schedule, reading: Int) -> Bool {
@@ -61,7 +61,6 @@ fn first_time_of_day(schedule: Schedule, from: Reading, until: Int) -> Reading? 
 
 // A leap year has every date, and every weekday in each month. A schedule never needs a certain
 // date to fall on a certain weekday, so if it matches at all, it matches in any leap year.
-const leap_year = 2000
 const leap_year_start = calendar.midnight_of(Date { year: leap_year, month: 1, day: 1 })
 const leap_year_end = leap_year_start + 366 * minutes_per_day
 

@@ -1,5 +1,6 @@
 // Points out what probably doesn't do what its author meant, in a line or in the list of changes.
 import time
+import ./calendar { leap_year }
 import ./carriage_return
 import ./clock { Clock, Instant }
 import ./crontab { Line, Setting }
@@ -97,8 +98,6 @@ fn is_only_weekday_names(text: Str) -> Bool {
     weekday_names.any(name => letters.equals_no_case_ascii(name.first_bytes(3)))
   })
 }
-
-const leap_year = 2000
 
 fn impossible_dates(schedule: Schedule) -> List<Text> {
   // `*` and `1-31` ask for whatever days the month has.
