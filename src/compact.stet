@@ -2,7 +2,7 @@
 // is taken only if it fires just as the original does, and earns no warning of its own.
 import time { Date }
 import ./clock { Clock }
-import ./crontab { five_fields, shorthand }
+import ./crontab { Shorthand, five_fields, shorthand }
 import ./field { Field, Unit }
 import ./gaps { uneven_steps_in }
 import ./runs { runs_at }
@@ -10,20 +10,20 @@ import ./schedule { Schedule }
 import ./search { matches }
 import ./spelling { spellings }
 
-type Shorthand { word: Text, schedule: Schedule }
+type ParsedShorthand { word: Text, schedule: Schedule }
   claim shorthand(@word) is some(fields)
     and Schedule.parse(fields) returns parsed
     and parsed == @schedule
 
-fn Shorthand.new(word: Str) -> Shorthand {
-  fields = shorthand(word) else panic("it's a known shorthand")
-  schedule = Schedule.parse(fields) catch _ { panic("a shorthand can always be read") }
-  Shorthand { word, schedule }
+fn ParsedShorthand.new(known: Shorthand) -> ParsedShorthand {
+  schedule = Schedule.parse(known.fields) catch _ { panic("a shorthand can always be read") }
+  ParsedShorthand { word: known.word, schedule }
 }
 
-// The shortest come first. @midnight and @annually are only longer names for two of these.
-const shorthands: List<Shorthand> =
-  ["@daily", "@hourly", "@weekly", "@yearly", "@monthly"].map(word => Shorthand(word))
+// A rewrite takes the first that fits, so the shortest come first. That's why @midnight becomes
+// @daily, and how it's proved that no shorthand is rewritten as a longer one.
+const shorthands: List<ParsedShorthand> =
+  Shorthand.all.sorted_by(known => known.word.size).map(known => ParsedShorthand(known))
 
 // Returns a shorthand if one says the same as the expression, and otherwise five fields.
 pub fn rewrite(expression: Str) -> Text {

@@ -35,13 +35,19 @@ pub data Setting {
 
 const blanks = ascii_set(" \t")
 
-pub table shorthand(word: Str) -> Str? {
-  "@hourly"                => "0 * * * *"
-  "@daily" or "@midnight"  => "0 0 * * *"
-  "@weekly"                => "0 0 * * 0"
-  "@monthly"               => "0 0 1 * *"
-  "@yearly" or "@annually" => "0 0 1 1 *"
-  else                     => none
+pub table Shorthand | word: Str   | fields: Str {
+  hourly            | "@hourly"   | "0 * * * *"
+  daily             | "@daily"    | "0 0 * * *"
+  midnight          | "@midnight" | "0 0 * * *"
+  weekly            | "@weekly"   | "0 0 * * 0"
+  monthly           | "@monthly"  | "0 0 1 * *"
+  yearly            | "@yearly"   | "0 0 1 1 *"
+  annually          | "@annually" | "0 0 1 1 *"
+}
+
+// Returns the five fields that the word stands for, if it's a shorthand.
+pub fn shorthand(word: Str) -> Str? {
+  Shorthand.all.first_where(known => known.word == word)?.fields
 }
 
 // The five fields that a schedule stands for, whichever way it's written.
