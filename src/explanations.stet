@@ -111,6 +111,7 @@ fn Explanations.list_runs(self, schedule: Schedule, add: fn([u8]) fails io.Error
   }
 }
 
+// These two are functions of their own so that the claims can speak of their calls.
 fn print_rewrite(text: Str, add: fn([u8]) fails io.Error) { add(row("Compact", text)) }
 
 fn print_run(label: Str, run: LocalTime, remark: Text?, add: fn([u8]) fails io.Error) {

@@ -20,8 +20,11 @@ pub fn print_non_job(line_number: Int, line: Line, add: fn([u8]) fails io.Error)
   warned = warnings.about_line(line).all()
   if line.kind is :comment | :setting(_) and warned.is_empty() { return }
   print_heading(line_number, line, warned, add)
-  if line.kind is :at_startup { add(row("Means", "Once, when cron starts.")) }
-  if line.kind is :mistake(mistake) { add(row("Error", mistake.message())) }
+  match line.kind {
+    :at_startup => add(row("Means", "Once, when cron starts."))
+    :mistake(mistake) => add(row("Error", mistake.message()))
+    :comment | :setting(_) | :job(_) => {}
+  }
 }
 
 // Begins what's said of a line, with the warnings that come before its other rows.

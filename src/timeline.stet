@@ -149,6 +149,8 @@ fn print_summary(
 
 fn Timeline.print_entries(self, lines: [CountedLine], add: fn([u8]) fails io.Error) {
   shown = lines.map(counted => if @has_entries(counted) { counted.line.schedule() } else { none })
+
+  // The agenda takes `shown`, so the proof keeps it under another name.
   spec unfolded = shown
   var agenda = Agenda(@window, shown), margin = Margin {}
   periods = @window.periods()
