@@ -33,16 +33,24 @@ None.
 - `@reboot` is described, and has no rewrite and no runs.
 - A setting's name has only letters, digits and `_`, and doesn't begin with a digit. So `MY-VAR=1`
   and quoted names are mistakes, though Vixie cron takes them.
-- `CRON_TZ` isn't applied, and gets a warning. If its line also looks like a job, that warning comes
-  first.
-- The first word after a shorthand such as `@daily` is judged as a sixth field too, but not after
-  `@reboot`.
-- The white space that's set aside at a line's ends, before a carriage return is looked for, is
-  spaces, tabs, form feeds and carriage returns.
+- A setting's value follows the first `=` and any blanks. It counts as quoted if it begins with `"` or
+  `'`, and a schedule in it is a valid five-field expression or a known shorthand.
+- `CRON_TZ` isn't applied, and gets a warning, which comes before the one that it runs no job. Any
+  other setting, or a comment, is shown only if it has a warning.
+- A command's first word looks like a sixth field if it's made of digits, three-letter weekday names
+  in any case, capital `L` and the signs `* ? , - / #`, and doesn't begin with one of `, - / #`. That
+  goes for the word after a shorthand such as `@daily` too, but not after `@reboot`.
+- A carriage return is inside a line if it's left once spaces, tabs, form feeds and carriage returns
+  are set aside at both ends. Its warning is the first row, even of a comment or a setting.
 
 ### Rewrites
-- A five-field rewrite keeps the original's spelling unless another is shorter, and never introduces
-  the form `5/15`. It keeps impossible dates, unless the weekday makes the job run every day.
+- A shorthand is used however the fields are spelled, and under its shorter name, so `@midnight`
+  becomes `@daily` and `@annually` becomes `@yearly`. It has to keep rule 2. So `0 0-23 * * *` isn't
+  `@hourly` and `*/60 0 * * *` isn't `@daily`, since a clock change tells them apart. Nor is
+  `0 0 */2 * 0-6` `@daily`, since Vixie cron runs it only on odd days.
+- Any other rewrite has five fields. It keeps the original's spelling unless another is shorter and
+  keeps rule 3, so `0 0 1 1,10 *` doesn't become `*/9`, but `0-59/7` does become `*/7`. It never
+  introduces the form `5/15`, and keeps impossible dates unless the weekday makes the job run every day.
 
 ### Warnings of steps and dates
 - A step's odd gap counts only where the job carries on into the next hour, day or month. So
@@ -67,12 +75,19 @@ None.
 - Every coming change that skips or repeats one of a job's times is described, however few runs are
   listed.
 - A change happens at the minute that it jumps to. So one at `--until` is in the timeline. One at
-  `--from` isn't, and if it's the last one, the list is warned of as having run out.
+  `--from` isn't, and if it's the last one, the list has run out. The warning of that is below the
+  heading, and says which offset is assumed. A list with no changes doesn't get it.
 - A `--from` or `--until` without an offset is refused if the clock skips that time or shows it twice.
 - Both lose their seconds before the window is measured, so 12:00:59 to 12:01:00 is one minute.
 - Dates end with the year 9999.
 
 ### The timeline
-- "No make-up" names a job even if it has no run in the window, or has one of its own at the jump.
+- Its first part is in file order. Mistakes and `@reboot` are there, and jobs that are folded, have a
+  warning or don't run in the window.
+- Runs in the same minute are in file order.
+- Each clock change is an entry, and names the jobs that don't make up for a time that it skips, even
+  those that are folded, have no run in the window or have one of their own at the jump.
+- The busiest minute is the earliest in which most jobs start, folded or not. It's left out if no two
+  start together.
 - A job that makes up for several times at once is one run in the timeline, and in its totals.
 - `-n 0` folds every job that runs. A job with one run then has it as first and last.
