@@ -48,7 +48,11 @@ pub fn line_heading(line_number: Int, line: Line) -> Text {
 pub fn row(label: Str, text: Str) -> Text { "  {label.pad_end(9)}{printable(text)}\n" }
 
 // An inherited file could hold anything, including a terminal's escape codes.
-fn printable(text: Str) -> Text { printf.replace_control_chars(text.replace("\t", " ")) }
+fn printable(text: Str) -> Text {
+  // Every row comes through here, and most needn't be copied an extra time.
+  if not text.has('\t') { return printf.replace_control_chars(text) }
+  printf.replace_control_chars(text.replace("\t", " "))
+}
 
 pub fn dated(time: LocalTime) -> Text {
   weekday = words.weekday_name(calendar.date_of(time.reading).weekday())

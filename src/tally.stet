@@ -6,9 +6,11 @@ import ./window { Slot, Window }
 // How many runs a job has in the window, and when they begin and end.
 pub data Summary { count: Int, first: LocalTime, last: LocalTime }
 
-// A line with no runs in the window has no summary. The line is a cheap copy, since reaching it
-// through a borrow for each run slows a long timeline down.
-pub data CountedLine { line: Line, summary: Summary? }
+// A long timeline waits on memory. So the line is a cheap copy and not a borrow, and the summary is
+// behind a pointer, which is none if the line has no runs in the window.
+pub data CountedLine { line: Line, runs: Frozen<Summary>? }
+
+pub fn CountedLine.summary(self) -> Summary? { @runs?.value }
 
 // The lines whose jobs start at one time. Their positions count from 0.
 pub data Crowd { time: LocalTime, positions: List<Size> } where positions.size >= 2
@@ -66,20 +68,21 @@ pub fn Tally.of(window: Window, lines: [Line]) -> Tally {
   claim result.lines.size == lines.size
   claim every position in 0..lines.size {
     identical(result.lines[position].line, lines[position])
-      and sums_up(window, lines[position].schedule(), result.lines[position].summary)
+      and sums_up(window, lines[position].schedule(), result.lines[position].summary())
   }
 
   claim result.total == lines.sum(line => run_count(window, line.schedule()))
   claim is_busiest(window, lines, result.busiest)
 
   var counted = List<CountedLine>(), total: i128 = 0, starts = List.filled(window.minutes(), 0)
+  counted.reserve(lines.size)
   for position, line in lines {
     // The prover finds this by itself, but it's why `busiest` can rely on `starts`.
     invariant are_starts(window, lines[..position], starts)
 
     summary = count_runs(window, line.schedule(), edit starts)
     total += summary?.count else 0
-    counted.push(CountedLine { line, summary })
+    counted.push(CountedLine { line, runs: summary.map(found => Frozen.of(found)) })
   }
 
   Tally { lines: counted, total, busiest: busiest(window, lines, starts) }

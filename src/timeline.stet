@@ -20,7 +20,7 @@ spec fn Timeline.folds(self, slot: Slot) -> Bool {
 
 // Any other job is folded, or has no runs.
 fn Timeline.has_entries(self, counted: CountedLine) -> Bool {
-  count = counted.summary?.count else return false
+  count = counted.summary()?.count else return false
   if @fold_above is some(limit) { count <= limit } else { true }
 }
 
@@ -120,7 +120,7 @@ fn Timeline.print_other_lines(self, lines: [CountedLine], add: fn([u8]) fails io
     if line.kind is :job(job) {
       warned = warnings.about_line(line).all()
       if not @has_entries(counted) {
-        print_summary(position, line, warned, job.schedule, counted.summary, add)
+        print_summary(position, line, warned, job.schedule, counted.summary(), add)
       } else if not warned.is_empty() {
         print_heading(position + 1, line, warned, add)
       }
